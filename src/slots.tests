@@ -1,0 +1,65 @@
+fn record_times(edit counted: Table, hash: u64, is_yes: Bool, times: Int) {
+  for _ in 0..times { counted.record(hash, is_yes) }
+}
+
+test "hashes that share a slot are counted apart" {
+  var counted = Table.new(1)
+  record_times(edit counted, 0, true, 3)
+  record_times(edit counted, 0x100, false, 2)
+  counted.record(0, false)
+  expect counted.counts(0) == Counts { no: 1, yes: 3 }
+  expect counted.counts(0x100) == Counts { no: 2, yes: 0 }
+  expect counted.counts(1) == Counts {}
+}
+
+test "a full count halves both" {
+  var counted = Table.new(1)
+  record_times(edit counted, 7, false, 10)
+  record_times(edit counted, 7, true, 255)
+  expect counted.counts(7) == Counts { no: 10, yes: 255 }
+  counted.record(7, true)
+  expect counted.counts(7) == Counts { no: 5, yes: 128 }
+}
+
+test "the least used entry gives way, and the newcomer inherits nothing" {
+  rare = u64(each(1..17))
+  var counted = Table.new(1)
+  for hash in u64(1)..17 {
+    record_times(edit counted, hash, true, if hash == rare { 2 } else { 3 })
+  }
+
+  counted.record(99, false)
+  expect counted.counts(99) == Counts { no: 1 }
+  for hash in u64(1)..17 {
+    expect counted.counts(hash) == Counts { yes: if hash == rare { 0 } else { 3 } }
+  }
+}
+
+test "entries that were used once don't stay forever" {
+  var counted = Table.new(1)
+  for hash in u64(1)..=32 { counted.record(hash, true) }
+  for hash in u64(1)..=16 { expect counted.counts(hash) == Counts {} }
+}
+
+// The plain version is a Map that forgets an entry whenever the table does.
+test "a record changes its own entry, and evicts at most one other" (steps: List<(u8, Bool)>) {
+  var counted = Table.new(2), model = Map<u64, Counts>()
+  crowd = List.filled_by(28, i => (u8(i * 7), true))
+  for (key, is_yes) in crowd + steps {
+    hash = (u64(key % 2) << 63) | u64(key / 2)
+    neighbours = model.filter((other, _) => other >> 63 == hash >> 63)
+    before = model.get(hash) else Counts {}
+    counted.record(hash, is_yes)
+
+    evicted = model.keys().filter(other => counted.counts(other) == Counts {})
+    expect evicted.size == Int(neighbours.size == 16 and not model.has(hash))
+    for other in evicted {
+      lost = model.swap_remove(other) else panic("it's one of the model's keys")
+      expect other >> 63 == hash >> 63
+      expect neighbours.all((_, counts) => counts.uses() >= lost.uses())
+    }
+
+    model[hash] = before.after(is_yes)
+    expect model.all((other, counts) => counted.counts(other) == counts)
+  }
+}
