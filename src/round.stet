@@ -1,0 +1,16 @@
+// The words of the game.
+
+pub table Side | letter: Str {
+  heads        | "H"
+  tails        | "T"
+}
+
+pub fn Side.opposite(self) -> Side {
+  if self is :heads { :tails } else { :heads }
+}
+
+// The player's move, and the reader's guess at it.
+pub data Round { move: Side, guess: Side }
+
+// Wins and losses are always the player's, who wins by not being guessed.
+pub fn Round.is_win(self) -> Bool { @move != @guess }
