@@ -1,0 +1,83 @@
+// Plays a string of H and T over and over, and returns how many of the last 50 moves were guessed.
+fn late_hits(edit reader: Reader, tune: Str, rounds: Int) -> Int {
+  played = List.filled_by(
+    rounds,
+    i => reader.play(if tune[i % tune.size] == 'H' { :heads } else { :tails }),
+  )
+  played.last_items(50).count(round => not round.is_win())
+}
+
+test "a repeated tune is learned, short or long" {
+  tune = each("H", "T", "HT", "HHT", "HHTHTTTH", "HHHHHHHHHHHHHT")
+  var reader = Reader.new(1, 256)
+  expect late_hits(edit reader, tune, 300) == 50
+}
+
+test "a new tune replaces an old one" {
+  var reader = Reader.new(1, 256)
+  _ = late_hits(edit reader, "H", 600)
+  expect late_hits(edit reader, "HTT", 80) == 50
+}
+
+test "the reader trusts a length that's long enough" {
+  var reader = Reader.new(1, 256)
+  _ = late_hits(edit reader, "HHHHHHHHHHT", 600)
+  expect reader.most_trusted().length >= 12
+}
+
+test "a table of one slot still learns a short habit" {
+  var reader = Reader.new(1, 1)
+  expect late_hits(edit reader, "HT", 200) == 50
+}
+
+test "the first guess is a toss-up" {
+  expect 35
+    <= List.filled_by(100, seed => Reader.new(seed, 1).guess).count(side => side is :heads)
+    <= 65
+}
+
+test "games get the same guesses up to and including the round where they part" (
+  seed: Int,
+  start: List<Side>,
+) {
+  var first = Reader.new(seed, 4), second = Reader.new(seed, 4)
+  for move in start { expect first.play(move) == second.play(move) }
+  expect first.play(:heads).guess == second.play(:tails).guess
+}
+
+// The plain version has no hashes or slots. It searches the whole game for the same history.
+fn plain_chance(context: Context, game: [Round]) -> F64 {
+  var heads = 1.0, total = 2.0
+  for at, round in game {
+    if plain_view(context, game[..at]) != plain_view(context, game) { continue }
+    is_mirrored = context.view is not :sides and back(game[..at], 1).move != back(game, 1).move
+    if (round.move is :heads) != is_mirrored { heads += 1.0 }
+    total += 1.0
+  }
+
+  heads / total
+}
+
+fn plain_view(context: Context, game: [Round]) -> List<(Bool, Bool)> {
+  List.filled_by(context.length, i => {
+    round = back(game, i + 1)
+    match context.view {
+      :sides => (round.move is :heads, false)
+      :results => (false, round.move != round.guess)
+      :switches_and_results => (round.move != back(game, i + 2).move, round.move != round.guess)
+    }
+  })
+}
+
+fn back(game: [Round], rounds_ago: Int) -> Round {
+  game.get(game.size - rounds_ago) else Round { move: :tails, guess: :tails }
+}
+
+// Such a short game fills no slot and no count.
+test "each prediction is what a search of the game gives" (moves: [Side; 40]) {
+  var reader = Reader.new(0, 1024), game = List<Round>()
+  for move in moves { game.push(reader.play(move)) }
+  for i, context in contexts.all {
+    expect (F64(reader.chances[i]) - plain_chance(context, game)).abs() < 0.000001
+  }
+}
