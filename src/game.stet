@@ -1,0 +1,20 @@
+// A game in progress: the reader, and the tally of every round that it has played.
+import ./reader { Reader }
+import ./round { Round, Side }
+import ./tally { Tally }
+
+pub type Game { pub readonly reader: Reader, pub readonly tally: Tally }
+
+pub fn Game.new(seed: Int, slot_count: Size = reader.usual_slot_count) -> Game {
+  require slot_count > 0
+
+  Game { reader: Reader.new(seed, slot_count), tally: Tally.new() }
+}
+
+pub fn Game.play(edit self, move: Side) -> Round {
+  claim result == Round { move, guess: old @reader.guess }
+
+  played = @reader.play(move)
+  @tally.add(played)
+  played
+}
