@@ -31,6 +31,14 @@ pub fn Mark.fits(self, round: Round?, previous: Round?) -> Bool {
 
 pub type Action = play(Side) | stay | switch
 
+pub fn Action.opposite(self) -> Action {
+  match self {
+    :play(side) => :play(side.opposite())
+    :stay => :switch
+    :switch => :stay
+  }
+}
+
 pub fn Action.side(self, previous: Round?) -> Side? {
   match self {
     :play(side) => side

@@ -1,0 +1,146 @@
+// Picks out the habits that say the most about a game.
+//
+// One real habit makes many others look real: someone who switches after two losses also switches
+// more than usual after one loss, and after three. So habits are chosen one at a time, each for
+// being the biggest surprise to a model that already knows the earlier ones. The model only chooses
+// habits. Their figures come from the tally.
+import ./habit { Action, Cue, Habit, Mark }
+import ./tally { Figures, Tally }
+import ./window { Window }
+
+pub const most_habits = 5
+
+// The evidence that a habit needs to be mentioned, and to be more than luck. Fair coins pass the
+// second in about one game in 25.
+const hint_evidence = 3.0
+const firm_evidence = 8.0
+
+// In millions of rounds even the model's own small errors are beyond luck, so a habit also has to
+// move the player's chances by this much.
+const smallest_effect = 0.02
+
+pub data Finding { habit: Habit, figures: Figures, could_be_luck: Bool }
+
+// The rounds that ended with one window, and the model's log odds that such a round is heads.
+data Group { recent: Window, rounds: F64, is_heads: Bool, log_odds: F64 = 0.0 }
+
+// A habit to try. `cost` is the evidence that's discounted for being one of many such habits.
+data Candidate { habit: Habit, cost: F64 }
+
+// Each candidate stands for its opposite too: heads for tails, and a switch for a stay.
+const candidates: List<Candidate> = family([], 0, :play(:heads))
+  + family([], 0, :switch)
+  + families([:won, :lost], 4, :switch)
+  + families([:stayed, :switched], 4, :switch)
+  + families([:heads, :tails], 4, :play(:heads))
+  + families([:won, :lost], 2, :play(:heads))
+  + families([:stayed_and_won, :stayed_and_lost, :switched_and_won, :switched_and_lost], 2, :switch)
+  + families(
+    [:won_with_heads, :won_with_tails, :lost_with_heads, :lost_with_tails],
+    2,
+    :play(:heads),
+  )
+
+fn families(marks: [Mark], longest: Int, action: Action) -> List<Candidate> {
+  List.filled_by(longest, i => i + 1).flat_map(length => family(marks, length, action))
+}
+
+// Returns a candidate for every cue of this length.
+fn family(marks: [Mark], length: Int, action: Action) -> List<Candidate> {
+  var cues: List<List<Mark>> = [[]]
+  for _ in 0..length { cues = cues.flat_map(cue => marks.map(mark => cue + [mark])) }
+  cues.map(cue => Candidate { habit: Habit { cue, action }, cost: 2.0 * F64(cues.size).ln() })
+}
+
+// Returns the most telling habits, best first. Only the last can be a mere hint.
+pub fn find_habits(counted: Tally) -> List<Finding> {
+  var groups = groups_of(counted), findings = List<Finding>()
+  while findings.size < most_habits {
+    (best, evidence) = best_candidate(groups, findings) else break
+    could_be_luck = evidence < firm_evidence
+    if could_be_luck and not findings.is_empty() { break }
+    findings.push(Finding { habit: best, figures: counted.figures(best), could_be_luck })
+    if could_be_luck { break }
+    fit(edit groups, findings)
+  }
+
+  findings
+}
+
+fn groups_of(counted: Tally) -> List<Group> {
+  var groups = List<Group>()
+  for recent in 1..window.count {
+    if counted.counts[recent] > 0 and window.round_at(recent, 0) is some(latest) {
+      groups.push(Group {
+        recent,
+        rounds: F64(counted.counts[recent]),
+        is_heads: latest.move is :heads,
+      })
+    }
+  }
+
+  groups
+}
+
+// Returns the habit with the most evidence, facing the way that the player leans.
+fn best_candidate(groups: [Group], known: [Finding]) -> (Habit, F64)? {
+  var best: (Habit, F64)? = none, to_beat = hint_evidence
+  for candidate in candidates {
+    trial = compare(groups, candidate.habit)
+    if trial.chances == 0.0 { continue }
+    over_model = trial.followed - trial.expected
+    over_coin = trial.followed - trial.chances / 2.0
+
+    // The figures are quoted by themselves, so they have to stand out against a fair coin too.
+    if over_model * over_coin <= 0.0 { continue }
+    if min(over_model.abs(), over_coin.abs()) < smallest_effect * trial.chances { continue }
+    surprise = min(over_model.powi(2) / trial.variance, over_coin.powi(2) / (trial.chances / 4.0))
+
+    action = candidate.habit.action
+    leaning = Habit {
+      ..candidate.habit,
+      action: if over_coin > 0.0 { action } else { action.opposite() },
+    }
+
+    evidence = surprise - candidate.cost
+    if evidence > to_beat and not known.any(finding => finding.habit == leaning) {
+      best = (leaning, evidence)
+      to_beat = evidence
+    }
+  }
+
+  best
+}
+
+// How often a habit was followed, beside what the model expects. The variance starts above 0 so
+// that a model that's all but certain can still be divided by.
+data Trial { chances: F64 = 0.0, followed: F64 = 0.0, expected: F64 = 0.0, variance: F64 = 0.01 }
+
+fn compare(groups: [Group], tried: Habit) -> Trial {
+  var trial = Trial {}
+  for group in groups {
+    side = tried.calls_for(group.recent) else continue
+    chance = 1.0 / (1.0 + (if side is :heads { -group.log_odds } else { group.log_odds }).exp())
+    trial.chances += group.rounds
+    if group.is_heads == (side is :heads) { trial.followed += group.rounds }
+    trial.expected += group.rounds * chance
+    trial.variance += group.rounds * chance * (1.0 - chance)
+  }
+
+  trial
+}
+
+// Moves the model toward expecting each habit as often as it was followed. This is logistic
+// regression by Newton's method, a habit at a time, with steps that are too short to overshoot.
+fn fit(edit groups: [Group], findings: [Finding]) {
+  for _ in 0..12 {
+    for finding in findings {
+      trial = compare(groups, finding.habit)
+      step = ((trial.followed - trial.expected) / trial.variance).clamp(-1.0, 1.0)
+      for edit group in groups {
+        side = finding.habit.calls_for(group.recent) else continue
+        group.log_odds += if side is :heads { step } else { -step }
+      }
+    }
+  }
+}
