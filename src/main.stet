@@ -2,6 +2,7 @@
 import cli
 import ./game { Game }
 import ./opponents { Opponent }
+import ./report
 import ./wording
 
 // Guesses heads or tails before you choose, and then shows the habits that gave you away.
@@ -14,13 +15,14 @@ type Command =
   | bots(Bots)  // watch the reader play invented opponents
 
 data Bots {
+  opponent: Opponent?,       // play just this one, and describe its habits
   rounds: Rounds = 100_000,  // how many rounds to play with each
 }
 
 type Rounds = Int where it >= 1, "has to be at least 1"
 
 Options is cli.Cli { command as "COMMAND" }
-Bots is cli.Cli { rounds as "-n --rounds" }
+Bots is cli.Cli { opponent as "OPPONENT", rounds as "-n --rounds" }
 
 // Prints each row as its game ends.
 fn run_league(rounds: Rounds, seed: Int) {
@@ -35,11 +37,19 @@ fn run_league(rounds: Rounds, seed: Int) {
   }
 }
 
+fn run_duel(opponent: Opponent, rounds: Rounds, seed: Int) {
+  Console.print("Playing {opponent.name} with seed {seed}. It {opponent.planted}.\n")
+  var current = Game.new(seed)
+  opponent.play(edit current, rounds, seed)
+  Console.print(report.describe(current, "it"))
+}
+
 fn main() -> u8 {
   options = cli.read<Options>("penny") catch e { return cli.report(e) }
   seed = options.seed else Random.below(1_000_000_000)
   match options.command {
-    :bots(bots) => run_league(bots.rounds, seed)
+    :bots(Bots { opponent: some(opponent), rounds }) => run_duel(opponent, rounds, seed)
+    :bots(Bots { opponent: none, rounds }) => run_league(rounds, seed)
   }
 
   0

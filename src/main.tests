@@ -13,9 +13,17 @@ test "bots lists every opponent, and a seed repeats the run" with scenarios {
   })
 }
 
+test "one opponent gets a report" with scenarios {
+  with_tool(() => {
+    expect run_command("bots sulky -n 300 --seed 1").stdout
+      .contains("1. After two losses in a row, it switched sides.\n")
+  })
+}
+
 test "a bad command line is refused" with scenarios {
   with_tool(() => {
-    refused = run_command(each("bots -n 0", "bots -n many", "bots --seed x", "juggle"))
+    refused =
+      run_command(each("bots -n 0", "bots -n many", "bots --seed x", "bots nobody", "juggle"))
     expect refused.exit_code == 2 and refused.stdout == ""
   })
 }

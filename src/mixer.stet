@@ -12,8 +12,12 @@ pub type Chances = [F32; contexts.count]
 const shared_part = F32(0.004)
 const even_weight = F32(1.0) / F32(contexts.count)
 
-// The weights add up to 1.
-pub type Mixer { pub readonly weights: [F32; contexts.count] = [even_weight; contexts.count] }
+pub type Mixer {
+  // These add up to 1.
+  weights: [F32; contexts.count] = [even_weight; contexts.count],
+  // Each context's weight, added up over the game. One round's weights are too jumpy to report.
+  pub readonly trust: [F64; contexts.count] = [0.0; contexts.count],
+}
 
 pub fn Mixer.new() -> Mixer { Mixer {} }
 
@@ -33,6 +37,7 @@ pub inline fn Mixer.learn(edit self, chances: Chances, was_heads: Bool) {
 
   scale = (1.0 - shared_part) / total(earned)
   for i in 0..contexts.count { @weights[i] = earned[i] * scale + shared_part * even_weight }
+  for i in 0..contexts.count { @trust[i] += F64(@weights[i]) }
 }
 
 // Adds three vectors of eight first, since the compiler may not reorder a sum of floats.

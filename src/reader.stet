@@ -48,9 +48,9 @@ pub fn Reader.play(edit self, move: Side) -> Round {
   round
 }
 
-// Returns the context that has the most weight now.
+// Returns the context that has had the most weight, over the whole game.
 pub fn Reader.most_trusted(self) -> Context {
-  contexts.all[@mixer.weights.find_max_by(weight => weight) else panic("there are contexts")]
+  contexts.all[@mixer.trust.find_max_by(trust => trust) else panic("there are contexts")]
 }
 
 simd fn Reader.learn(edit self, round: Round) {

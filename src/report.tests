@@ -1,0 +1,39 @@
+import ./games { game_of, tally_of }
+
+fn played(tune: Str, rounds: Int) -> Game {
+  var current = Game.new(1, 64)
+  for i in 0..rounds {
+    _ = current.play(if tune[i % tune.size] == 'H' { :heads } else { :tails })
+  }
+
+  current
+}
+
+// The evidence is even in the first two rounds, and with this seed both tosses miss.
+test "a whole report" {
+  expect describe(played("HT", 40), "you") == """
+    The reader guessed 38 of 40 rounds (95%).
+    That's more than luck.
+    It put most trust in the balance of switches and repeats.
+
+    The most telling habit:
+
+    1. Overall, you switched sides.
+       ████████████████████ 39 of 39 times (100%)
+       The reader saw 38 of those coming.
+    """
+}
+
+test "a short game claims little" {
+  expect describe(played("H", 0), "you") == "No rounds were played."
+  expect describe(played("H", 1), "you").ends_with("same.\n\nNo habit of a few rounds stands out.")
+  expect describe(played("H", 5), "you")
+    .contains("but it could be luck:\n\n1. Overall, you played heads.")
+}
+
+test "of 100 rounds, 40 to 60 could be luck" {
+  verdicts = [39, 40, 60, 61].map(
+    caught => verdict(tally_of(game_of("h".repeat(caught) + "H".repeat(100 - caught))))
+  )
+  expect verdicts == [:escaped, :undecided, :undecided, :read]
+}
