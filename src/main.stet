@@ -1,18 +1,25 @@
 // The command line of penny, the penny matching mind reader.
 import cli
+import io
 import ./game { Game }
 import ./opponents { Opponent }
+import ./piped
 import ./report
 import ./wording
 
 // Guesses heads or tails before you choose, and then shows the habits that gave you away.
 data Options {
   seed: Int?,  // repeat a run exactly
-  command: Command,
+  command: Command?,
 }
 
 type Command =
+  | play(Play)  // play a game, which is the default
   | bots(Bots)  // watch the reader play invented opponents
+
+data Play {
+  quiet: Bool = false,  // print only the report, when the moves come from a pipe or a file
+}
 
 data Bots {
   opponent: Opponent?,       // play just this one, and describe its habits
@@ -22,7 +29,23 @@ data Bots {
 type Rounds = Int where it >= 1, "has to be at least 1"
 
 Options is cli.Cli { command as "COMMAND" }
+Play is cli.Cli { quiet as "-q --quiet" }
 Bots is cli.Cli { opponent as "OPPONENT", rounds as "-n --rounds" }
+
+fn run_game(options: Play, seed: Int) -> u8 {
+  var current = Game.new(seed)
+  piped.play(edit current, options.quiet) catch e {
+    return match e {
+      piped.NotAMove(at) =>
+        io.report(1, "penny: line {at.line}, column {at.column}: expected H or T")
+      io.Error(reason) => io.report(1, "penny: {reason}")
+    }
+  }
+
+  if not options.quiet and current.tally.rounds > 0 { Console.print("") }
+  Console.print(report.describe(current, "you"))
+  0
+}
 
 // Prints each row as its game ends.
 fn run_league(rounds: Rounds, seed: Int) {
@@ -47,7 +70,8 @@ fn run_duel(opponent: Opponent, rounds: Rounds, seed: Int) {
 fn main() -> u8 {
   options = cli.read<Options>("penny") catch e { return cli.report(e) }
   seed = options.seed else Random.below(1_000_000_000)
-  match options.command {
+  match options.command else :play(Play {}) {
+    :play(play) => return run_game(play, seed)
     :bots(Bots { opponent: some(opponent), rounds }) => run_duel(opponent, rounds, seed)
     :bots(Bots { opponent: none, rounds }) => run_league(rounds, seed)
   }

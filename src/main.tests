@@ -1,5 +1,6 @@
 // These tests run the real main on a simulated machine.
-import server/scenarios { run_command }
+import server/scenarios { CommandResult, becomes_true, run_command, start_command }
+import ./round { Side }
 
 fn with_tool(scene: fn()) { scenarios.run(main, autostart: false, scene) }
 
@@ -25,5 +26,52 @@ test "a bad command line is refused" with scenarios {
     refused =
       run_command(each("bots -n 0", "bots -n many", "bots --seed x", "bots nobody", "juggle"))
     expect refused.exit_code == 2 and refused.stdout == ""
+  })
+}
+
+test "piped moves get a line each, and then the report" with scenarios {
+  with_tool(() => {
+    expect run_command("--seed 1", input: "h T\r\n").stdout == """
+      round 1: reader T, you H, you win
+      round 2: reader H, you T, you win
+
+      The reader guessed 0 of 2 rounds (0%).
+      A tossed coin might have done the same.
+
+      No habit of a few rounds stands out.
+
+      """
+    expect run_command("play --quiet", input: "HT").stdout.starts_with("The reader guessed ")
+    expect run_command("play", input: "") == CommandResult { stdout: "No rounds were played.\n" }
+  })
+}
+
+test "anything but a move is refused" with scenarios {
+  with_tool(() => {
+    expect run_command("play -q", input: each("HH\nT x", "HH\nT é", "\nhhe"))
+      == CommandResult { exit_code: 1, stderr: "penny: line 2, column 3: expected H or T\n" }
+  })
+}
+
+test "a program gets each answer before it has to send the next move" with scenarios {
+  with_tool(() => {
+    process = start_command("play")
+    process.type_text("h")
+    expect becomes_true(1s, () => process.stdout().starts_with("round 1: "))
+    process.close_input()
+    expect process.wait_for_exit(1s) == 0
+  })
+}
+
+test "moves that are already waiting in the pipe don't change a guess" (
+  start: List<Side>,
+  rest: List<Side>,
+) with scenarios {
+  with_tool(() => {
+    before = start.map(side => side.letter).join("")
+    after = rest.map(side => side.letter).join("")
+    heads = run_command("--seed 3", input: "{before}H{after}").stdout.lines()[start.size].cut(',').0
+    tails = run_command("--seed 3", input: "{before}T").stdout.lines()[start.size].cut(',').0
+    expect heads.starts_with("round {start.size + 1}: reader ") and heads == tails
   })
 }

@@ -5,6 +5,14 @@ pub table Side | letter: Str {
   tails        | "T"
 }
 
+pub fn Side.from_letter(letter: Char) -> Side? {
+  match letter {
+    'h' | 'H' => :heads
+    't' | 'T' => :tails
+    else => none
+  }
+}
+
 pub fn Side.opposite(self) -> Side {
   if self is :heads { :tails } else { :heads }
 }
