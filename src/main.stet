@@ -5,6 +5,7 @@ import ./game { Game }
 import ./opponents { Opponent }
 import ./piped
 import ./report
+import ./screen
 import ./wording
 
 // Guesses heads or tails before you choose, and then shows the habits that gave you away.
@@ -33,8 +34,30 @@ Play is cli.Cli { quiet as "-q --quiet" }
 Bots is cli.Cli { opponent as "OPPONENT", rounds as "-n --rounds" }
 
 fn run_game(options: Play, seed: Int) -> u8 {
+  if Terminal.is_terminal(:input) and Terminal.is_terminal(:output) {
+    run_on_screen(seed)
+  } else {
+    run_piped(options.quiet, seed)
+  }
+}
+
+// The report is printed after the screen has closed, so that it stays in the scrollback.
+fn run_on_screen(seed: Int) -> u8 {
   var current = Game.new(seed)
-  piped.play(edit current, options.quiet) catch e {
+  ending = screen.play(edit current) catch e {
+    return io.report(1, "penny: can't use the terminal: {e}")
+  }
+
+  Console.print(report.describe(current, "you"))
+  match ending {
+    :quit => 0
+    :interrupted => 130  // This is how a shell reports Ctrl-C.
+  }
+}
+
+fn run_piped(is_quiet: Bool, seed: Int) -> u8 {
+  var current = Game.new(seed)
+  piped.play(edit current, is_quiet) catch e {
     return match e {
       piped.NotAMove(at) =>
         io.report(1, "penny: line {at.line}, column {at.column}: expected H or T")
@@ -42,7 +65,7 @@ fn run_game(options: Play, seed: Int) -> u8 {
     }
   }
 
-  if not options.quiet and current.tally.rounds > 0 { Console.print("") }
+  if not is_quiet and current.tally.rounds > 0 { Console.print("") }
   Console.print(report.describe(current, "you"))
   0
 }

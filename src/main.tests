@@ -75,3 +75,14 @@ test "moves that are already waiting in the pipe don't change a guess" (
     expect heads.starts_with("round {start.size + 1}: reader ") and heads == tails
   })
 }
+
+test "on a terminal each key is a round, and q or Ctrl-C ends with the report" with scenarios {
+  (key, exit_code) = each(("q", 0), ("\x03", 130))
+  with_tool(() => {
+    process = start_command("--seed 1", has_terminal: true)
+    expect becomes_true(1s, () => process.terminal_output().contains("My guess is sealed"))
+    process.type_text("ht".repeat(20) + key)
+    expect process.wait_for_exit(1s) == exit_code
+    expect process.terminal_output().contains("The reader guessed 38 of 40 rounds (95%).")
+  })
+}
