@@ -4,11 +4,12 @@
 // more than usual after one loss, and after three. So habits are chosen one at a time, each for
 // being the biggest surprise to a model that already knows the earlier ones. The model only chooses
 // habits. Their figures come from the tally.
-import ./habit { Action, Cue, Habit, Mark }
-import ./tally { Figures, Tally }
+import ./echoes { Lag }
+import ./habit { Action, Figures, Habit, Mark }
+import ./tally { Tally }
 import ./window { Window }
 
-pub const most_habits = 5
+const most_habits = 5
 
 // The evidence that a habit needs to be mentioned, and to be more than luck. Fair coins pass the
 // second in about one game in 25.
@@ -19,7 +20,8 @@ const firm_evidence = 8.0
 // move the player's chances by this much.
 const smallest_effect = 0.02
 
-pub data Finding { habit: Habit, figures: Figures, could_be_luck: Bool }
+pub type Pattern = cued(Habit) | echo(Lag)
+pub data Finding { pattern: Pattern, figures: Figures, could_be_luck: Bool }
 
 // The rounds that ended with one window, and the model's log odds that such a round is heads.
 data Group { recent: Window, rounds: F64, is_heads: Bool, log_odds: F64 = 0.0 }
@@ -49,19 +51,52 @@ fn families(marks: [Mark], longest: Int, action: Action) -> List<Candidate> {
 fn family(marks: [Mark], length: Int, action: Action) -> List<Candidate> {
   var cues: List<List<Mark>> = [[]]
   for _ in 0..length { cues = cues.flat_map(cue => marks.map(mark => cue + [mark])) }
-  cues.map(cue => Candidate { habit: Habit { cue, action }, cost: 2.0 * F64(cues.size).ln() })
+  cues.map(cue => Candidate { habit: Habit { cue, action }, cost: cost_among(cues.size) })
 }
 
-// Returns the most telling habits, best first. Only the last can be a mere hint.
+// The more habits that are tried, the more evidence the best of them has by luck alone.
+fn cost_among(habits: Int) -> F64 { 2.0 * F64(habits).ln() }
+
+// Returns the most telling habits, best first. If none is certain, it may return one hint.
 pub fn find_habits(counted: Tally) -> List<Finding> {
-  var groups = groups_of(counted), findings = List<Finding>()
-  while findings.size < most_habits {
-    (best, evidence) = best_candidate(groups, findings) else break
+  cued = cued_habits(counted)
+  echo = best_echo(counted) else return cued
+
+  // An echo that's no stronger than a short habit may only be that habit's shadow.
+  if cued.any(finding => strength(finding.figures) >= strength(echo.figures)) { return cued }
+  [echo] + cued.filter(finding => not finding.could_be_luck).first_items(most_habits - 1)
+}
+
+// The square of how many standard deviations a habit is from a fair coin.
+fn strength(figures: Figures) -> F64 {
+  (2.0 * F64(figures.followed) - F64(figures.chances)).powi(2) / F64(figures.chances)
+}
+
+// A lag of 1 is left out, since that's the habit of keeping the same side.
+fn best_echo(counted: Tally) -> Finding? {
+  var best: Finding? = none, to_beat = firm_evidence + cost_among(echoes.longest_lag - 1)
+  for lag in 2..=echoes.longest_lag {
+    figures = counted.echoes.figures(lag)
+    if F64(figures.followed) <= (0.5 + smallest_effect) * F64(figures.chances) { continue }
+    if strength(figures) > to_beat {
+      best = Finding { pattern: :echo(lag), figures, could_be_luck: false }
+      to_beat = strength(figures)
+    }
+  }
+
+  best
+}
+
+fn cued_habits(counted: Tally) -> List<Finding> {
+  var groups = groups_of(counted), known = List<Habit>(), findings = List<Finding>()
+  while known.size < most_habits {
+    (best, evidence) = best_candidate(groups, known) else break
     could_be_luck = evidence < firm_evidence
     if could_be_luck and not findings.is_empty() { break }
-    findings.push(Finding { habit: best, figures: counted.figures(best), could_be_luck })
+    findings.push(Finding { pattern: :cued(best), figures: counted.figures(best), could_be_luck })
     if could_be_luck { break }
-    fit(edit groups, findings)
+    known.push(best)
+    fit(edit groups, known)
   }
 
   findings
@@ -83,7 +118,7 @@ fn groups_of(counted: Tally) -> List<Group> {
 }
 
 // Returns the habit with the most evidence, facing the way that the player leans.
-fn best_candidate(groups: [Group], known: [Finding]) -> (Habit, F64)? {
+fn best_candidate(groups: [Group], known: [Habit]) -> (Habit, F64)? {
   var best: (Habit, F64)? = none, to_beat = hint_evidence
   for candidate in candidates {
     trial = compare(groups, candidate.habit)
@@ -103,7 +138,7 @@ fn best_candidate(groups: [Group], known: [Finding]) -> (Habit, F64)? {
     }
 
     evidence = surprise - candidate.cost
-    if evidence > to_beat and not known.any(finding => finding.habit == leaning) {
+    if evidence > to_beat and not known.has(leaning) {
       best = (leaning, evidence)
       to_beat = evidence
     }
@@ -132,13 +167,13 @@ fn compare(groups: [Group], tried: Habit) -> Trial {
 
 // Moves the model toward expecting each habit as often as it was followed. This is logistic
 // regression by Newton's method, a habit at a time, with steps that are too short to overshoot.
-fn fit(edit groups: [Group], findings: [Finding]) {
+fn fit(edit groups: [Group], known: [Habit]) {
   for _ in 0..12 {
-    for finding in findings {
-      trial = compare(groups, finding.habit)
+    for fitted in known {
+      trial = compare(groups, fitted)
       step = ((trial.followed - trial.expected) / trial.variance).clamp(-1.0, 1.0)
       for edit group in groups {
-        side = finding.habit.calls_for(group.recent) else continue
+        side = fitted.calls_for(group.recent) else continue
         group.log_odds += if side is :heads { step } else { -step }
       }
     }

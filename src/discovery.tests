@@ -9,8 +9,8 @@ fn findings_for(opponent: Opponent, rounds: Int, seed: Int) -> List<Finding> {
   find_habits(current.tally)
 }
 
-fn firm_habits(findings: [Finding]) -> List<Habit> {
-  findings.filter(finding => not finding.could_be_luck).map(finding => finding.habit)
+fn firm_habits(findings: [Finding]) -> List<Pattern> {
+  findings.filter(finding => not finding.could_be_luck).map(finding => finding.pattern)
 }
 
 test "a planted habit is found, without its shadows" {
@@ -21,17 +21,22 @@ test "a planted habit is found, without its shadows" {
     (Opponent.gambler, Habit { cue: [:stayed, :stayed], action: :switch }),
   )
 
-  expect firm_habits(findings_for(opponent, 2000, 1)) == [planted]
+  expect firm_habits(findings_for(opponent, 2000, 1)) == [:cued(planted)]
+}
+
+test "a long loop is found by its length" {
+  expect firm_habits(findings_for(:echo, 2000, 1))[0] == :echo(10)
+  expect firm_habits(findings_for(:drummer, 2000, 1))[0] == :echo(23)
 }
 
 test "two habits of one player are both found" {
   expect firm_habits(findings_for(:shifty, 2000, 1))
-    == [Habit { cue: [:lost], action: :switch }, Habit { cue: [:won], action: :stay }]
+    == [:cued(Habit { cue: [:lost], action: :switch }), :cued(Habit { cue: [:won], action: :stay })]
 }
 
 test "a habit without exceptions is told once" {
-  expect find_habits(tally_of(game_of("t".repeat(40)))).map(finding => finding.habit)
-    == [Habit { cue: [], action: :play(:tails) }]
+  expect find_habits(tally_of(game_of("t".repeat(40)))).map(finding => finding.pattern)
+    == [:cued(Habit { cue: [], action: :play(:tails) })]
 }
 
 test "a little evidence is only a hint, and less is nothing" {
@@ -54,8 +59,12 @@ test "each finding is new, was mostly followed, and has the tally's figures" (
   counted = tally_of(List.filled_by(70, i => stretch[i % 7]) + rest)
   findings = find_habits(counted)
   for finding in findings {
-    expect finding.figures == counted.figures(finding.habit)
+    expect finding.figures == match finding.pattern {
+      :cued(cued) => counted.figures(cued)
+      :echo(lag) => counted.echoes.figures(lag)
+    }
+
     expect 2 * finding.figures.followed > finding.figures.chances
-    expect findings.count(other => other.habit == finding.habit) == 1
+    expect findings.count(other => other.pattern == finding.pattern) == 1
   }
 }

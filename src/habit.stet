@@ -55,6 +55,10 @@ pub type Cue = List<Mark> where it.size <= longest_cue
 
 pub data Habit { cue: Cue, action: Action }
 
+// The rounds in which a habit applied, those of them in which the player followed it, and those of
+// them in which the reader guessed the move.
+pub data Figures { chances: Int = 0, followed: Int = 0, caught: Int = 0 }
+
 // Returns the side that the habit calls for in a window's latest round, or none if it doesn't
 // apply to that round.
 pub fn Habit.calls_for(self, recent: Window) -> Side? {

@@ -38,7 +38,7 @@ test "piped moves get a line each, and then the report" with scenarios {
       The reader guessed 0 of 2 rounds (0%).
       A tossed coin might have done the same.
 
-      No habit of a few rounds stands out.
+      No habit stands out.
 
       """
     expect run_command("play --quiet", input: "HT").stdout.starts_with("The reader guessed ")

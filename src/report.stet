@@ -30,7 +30,12 @@ pub fn describe(finished: Game, player: Str) -> Text {
   lines.push(heading(findings))
   for i, finding in findings {
     lines.push("")
-    lines.push("{i + 1}. {wording.sentence(finding.habit, player)}")
+    sentence = match finding.pattern {
+      :cued(habit) => wording.sentence(habit, player)
+      :echo(lag) => wording.echo_sentence(lag, player)
+    }
+
+    lines.push("{i + 1}. {sentence}")
     lines.append(figure_lines(finding))
   }
 
@@ -51,7 +56,7 @@ fn verdict(counted: Tally) -> Verdict {
 
 fn heading(findings: [Finding]) -> Str {
   match findings {
-    [] => "No habit of a few rounds stands out."
+    [] => "No habit stands out."
     [only] if only.could_be_luck => "No habit is certain. This comes closest, but it could be luck:"
     [_] => "The most telling habit:"
     else => "The most telling habits:"

@@ -24,9 +24,15 @@ test "a whole report" {
     """
 }
 
+test "a loop is told by its length" {
+  expect describe(played("HHT", 60), "you").contains(
+    "1. Overall, you played the same side as 3 rounds before.\n   ████████████████████ 57 of 57 times (100%)"
+  )
+}
+
 test "a short game claims little" {
   expect describe(played("H", 0), "you") == "No rounds were played."
-  expect describe(played("H", 1), "you").ends_with("same.\n\nNo habit of a few rounds stands out.")
+  expect describe(played("H", 1), "you").ends_with("same.\n\nNo habit stands out.")
   expect describe(played("H", 5), "you")
     .contains("but it could be luck:\n\n1. Overall, you played heads.")
 }

@@ -1,7 +1,8 @@
 // Exact counts of a game, from which every quoted figure comes. They have nothing to do with the
 // reader's hash table: each possible window has a counter of its own, so nothing collides, and the
 // game needn't be kept.
-import ./habit { Habit }
+import ./echoes { Echoes }
+import ./habit { Figures, Habit }
 import ./round { Round }
 import ./window { Window }
 
@@ -11,11 +12,18 @@ pub type Tally {
   pub readonly caught: Int,
   // How many rounds ended with each window.
   pub readonly counts: List<Int>,
+  pub readonly echoes: Echoes,
   recent: Window,
 } where counts.size == window.count
 
 pub fn Tally.new() -> Tally {
-  Tally { rounds: 0, caught: 0, counts: List.filled(window.count, 0), recent: window.empty }
+  Tally {
+    rounds: 0,
+    caught: 0,
+    counts: List.filled(window.count, 0),
+    echoes: Echoes.new(),
+    recent: window.empty,
+  }
 }
 
 pub fn Tally.add(edit self, round: Round) {
@@ -23,11 +31,8 @@ pub fn Tally.add(edit self, round: Round) {
   @caught += Int(not round.is_win())
   @recent = window.push(@recent, round)
   @counts[@recent] += 1
+  @echoes.add(round)
 }
-
-// The rounds in which a habit applied, those of them in which the player followed it, and those of
-// them in which the reader guessed the move.
-pub data Figures { chances: Int = 0, followed: Int = 0, caught: Int = 0 }
 
 pub fn Tally.figures(self, habit: Habit) -> Figures {
   var figures = Figures {}

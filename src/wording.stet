@@ -22,6 +22,10 @@ pub fn sentence(told: Habit, player: Str) -> Text {
   "{opening}, {player} {action_phrase(told.action)}."
 }
 
+pub fn echo_sentence(lag: Int, player: Str) -> Text {
+  "Overall, {player} played the same side as {lag} rounds before."
+}
+
 fn cue_phrase(cue: [Mark]) -> Text {
   require cue.size > 0
 

@@ -1,0 +1,44 @@
+// Exact counts of how often the player copied their own move from some rounds before. They show
+// loops and rhythms that are too long for a window.
+import ./habit { Figures }
+import ./round { Round, Side }
+
+// This is as far back as the reader looks.
+pub const longest_lag = 32
+
+pub type Lag = Int where 1 <= it <= longest_lag
+
+// Item i of each array is for a lag of i + 1.
+pub type Echoes {
+  rounds: Size = 0,
+  // The code of each earlier move, or 0 if the game hadn't begun.
+  earlier: [u8; longest_lag] = [0; longest_lag],
+  followed: [Int; longest_lag] = [0; longest_lag],
+  caught: [Int; longest_lag] = [0; longest_lag],
+}
+
+pub fn Echoes.new() -> Echoes { Echoes {} }
+
+pub simd fn Echoes.add(edit self, round: Round) {
+  move = code_of(round.move)
+  is_caught = not round.is_win()
+
+  // No count is above `rounds`, so these can't wrap, and without guards the loop is vectorized.
+  for i in 0..longest_lag {
+    is_echo = @earlier[i] == move
+    @followed[i] +%= Int(is_echo)
+    @caught[i] +%= Int(is_echo & is_caught)
+  }
+
+  @earlier.copy_items(0, 1, longest_lag - 1)
+  @earlier[0] = move
+  @rounds += 1
+}
+
+fn code_of(side: Side) -> u8 {
+  if side is :heads { 1 } else { 2 }
+}
+
+pub fn Echoes.figures(self, lag: Lag) -> Figures {
+  Figures { chances: max(@rounds - lag, 0), followed: @followed[lag - 1], caught: @caught[lag - 1] }
+}
