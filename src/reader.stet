@@ -41,6 +41,8 @@ pub fn Reader.new(seed: Int, slot_count: Size = usual_slot_count) -> Reader {
 // Reveals the sealed guess beside the move, learns from the move, and seals the next guess.
 pub fn Reader.play(edit self, move: Side) -> Round {
   claim result == Round { move, guess: old @guess }
+  claim @seen.slot_count() == old @seen.slot_count()
+  claim never allocates
 
   round = Round { move, guess: @guess }
   @learn(round)

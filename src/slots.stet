@@ -29,6 +29,8 @@ type Slot {
 }
 
 inline fn Slot.find(self, check: u16) -> Way? {
+  claim result == @checks.find(check)
+
   var matches: u32 = 0
   for way in 0..entries_per_slot {
     matches |= if @checks[way] == check { u32(1) << way } else { 0 }
@@ -40,14 +42,27 @@ inline fn Slot.find(self, check: u16) -> Way? {
 // The newcomer's check breaks ties. If they always went to the first entry, newcomers would only
 // evict each other, and the other entries that were used once would stay forever.
 inline fn Slot.least_used(self, check: u16) -> Way {
+  claim every counts in @counts { @counts[result].uses() <= counts.uses() }
+
   shuffle = check % entries_per_slot
   var lowest = u16.max_value()
   for way in 0..entries_per_slot {
+    invariant every earlier in 0..way { lowest / entries_per_slot <= @counts[earlier].uses() }
+    invariant if way == 0 {
+      lowest == u16.max_value()
+    } else {
+      lowest / entries_per_slot == @counts[(lowest % entries_per_slot) ^ shuffle].uses()
+    }
+
+    prove u16(way) ^ shuffle < entries_per_slot and (u16(way) ^ shuffle) ^ shuffle == way by bits
     lowest = min(lowest, u16(@counts[way].uses()) * entries_per_slot + (u16(way) ^ shuffle))
   }
 
   Int((lowest % entries_per_slot) ^ shuffle)
 }
+
+// The entry that a record changes: the check's own, or else one of the least used.
+spec fn Slot.target(self, check: u16) -> Int { @find(check) else @least_used(check) }
 
 inline fn Slot.record(edit self, check: u16, is_yes: Bool) {
   if @find(check) is some(way) {
@@ -67,6 +82,8 @@ pub fn Table.new(slot_count: Size) -> Table {
   Table { slots: List.filled(slot_count, Slot {}) }
 }
 
+pub spec fn Table.slot_count(self) -> Int { @slots.size }
+
 // Starts loading a hash's slot, so that the cache misses of many lookups overlap.
 pub inline fn Table.prefetch(self, hash: u64) { @slots.prefetch(@slot_of(hash)) }
 
@@ -78,6 +95,18 @@ pub inline fn Table.counts(self, hash: u64) -> Counts {
 
 // Counts one more answer for a hash. A new hash takes the place of its slot's least used entry.
 pub inline fn Table.record(edit self, hash: u64, is_yes: Bool) {
+  claim @slots.size == old @slots.size
+  claim @counts(hash) == (old self).counts(hash).after(is_yes)
+
+  // Every entry but one is untouched, in this slot and in all the others.
+  claim every at, slot in old @slots {
+    every way in 0..entries_per_slot {
+      (at == @slot_of(hash) and way == slot.target(check_of(hash)))
+        or (@slots[at].checks[way] == slot.checks[way]
+          and @slots[at].counts[way] == slot.counts[way])
+    }
+  }
+
   at = @slot_of(hash)
   @slots[at].record(check_of(hash), is_yes)
 }
