@@ -13,6 +13,7 @@ pub fn Game.new(seed: Int, slot_count: Size = reader.usual_slot_count) -> Game {
 
 pub fn Game.play(edit self, move: Side) -> Round {
   claim result == Round { move, guess: old @reader.guess }
+  claim @tally.game == old @tally.game + [result]
   claim never allocates
 
   played = @reader.play(move)

@@ -1,4 +1,5 @@
 // What a habit is: a cue in the last few rounds, and what the player does next.
+import ./recount
 import ./round { Round, Side }
 import ./window { Window }
 
@@ -22,6 +23,8 @@ pub table Mark      | side: Side? | is_switch: Bool? | is_win: Bool? {
 
 // A game's first round has no previous one, so it's neither a stay nor a switch.
 pub fn Mark.fits(self, round: Round?, previous: Round?) -> Bool {
+  claim result == recount.happened(self, round, previous)
+
   some(played) = round else return false
   if @side is some(side) and played.move != side { return false }
   if @is_win is some(is_win) and played.is_win() != is_win { return false }

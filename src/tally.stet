@@ -1,8 +1,11 @@
 // Exact counts of a game, from which every quoted figure comes. They have nothing to do with the
 // reader's hash table: each possible window has a counter of its own, so nothing collides, and the
 // game needn't be kept.
+part proofs/tally
+
 import ./echoes { Echoes }
 import ./habit { Figures, Habit }
+import ./recount { Figure }
 import ./round { Round }
 import ./window { Window }
 
@@ -14,29 +17,63 @@ pub type Tally {
   pub readonly counts: List<Int>,
   pub readonly echoes: Echoes,
   recent: Window,
+  // Every round so far. Only claims can read it, and it takes no memory.
+  pub readonly game: ProofOnly<List<Round>>,
 } where counts.size == window.count
+  claim @rounds == @game.size and @caught == @game.count(round => round.move == round.guess)
+  claim is_end_of(@recent, @game)
+  claim every habit: Habit, figure: Figure {
+    total(@counts, habit, figure, window.count) == recount.of_habit(@game, habit, figure)
+  }
 
 pub fn Tally.new() -> Tally {
+  claim result.game.is_empty()
+
+  counts = List.filled(window.count, 0)
+  prove every habit: Habit, figure: Figure { total(counts, habit, figure, window.count) == 0 } by {
+    total_of_nothing(counts, habit, figure, window.count)
+  }
+
   Tally {
     rounds: 0,
     caught: 0,
-    counts: List.filled(window.count, 0),
+    counts,
     echoes: Echoes.new(),
     recent: window.empty,
+    game: proof_only([]),
   }
 }
 
 pub fn Tally.add(edit self, round: Round) {
+  claim @game == old @game + [round]
+
+  @game = proof_only(@game + [round])
   @rounds += 1
   @caught += Int(not round.is_win())
   @recent = window.push(@recent, round)
   @counts[@recent] += 1
   @echoes.add(round)
+
+  prove is_end_of(@recent, @game)
+  prove every habit: Habit, figure: Figure {
+    total(@counts, habit, figure, window.count) == recount.of_habit(@game, habit, figure)
+  } by {
+    total_of_one_more(old @counts, @recent, habit, figure, window.count)
+    window_is_enough(@recent, @game, habit)
+  }
 }
 
 pub fn Tally.figures(self, habit: Habit) -> Figures {
+  claim every figure: Figure {
+    recount.quoted(result, figure) == recount.of_habit(@game, habit, figure)
+  }
+
   var figures = Figures {}
   for recent in 1..window.count {
+    invariant every figure: Figure {
+      recount.quoted(figures, figure) == total(@counts, habit, figure, recent)
+    }
+
     times = @counts[recent]
     if times == 0 { continue }
     side = habit.calls_for(recent) else continue

@@ -1,0 +1,71 @@
+// What a plain recount of a game is. This is only for claims, and shares no logic with the code
+// that they check.
+import ./habit { Action, Figures, Habit, Mark }
+import ./round { Round, Side }
+
+pub type Figure = chances | followed | caught
+
+pub spec fn quoted(figures: Figures, figure: Figure) -> Int {
+  match figure {
+    :chances => figures.chances
+    :followed => figures.followed
+    :caught => figures.caught
+  }
+}
+
+// Goes through the game a round at a time.
+pub spec fn of_habit(game: [Round], habit: Habit, figure: Figure) -> Int {
+  last = game.last() else return 0
+  of_habit(game[..game.size - 1], habit, figure)
+    + Int(adds_to(figure, last, called_for(game, habit)))
+}
+
+// Whether a round adds to a figure, given the side that the habit called for.
+pub spec fn adds_to(figure: Figure, round: Round, side: Side?) -> Bool {
+  match figure {
+    :chances => side is not none
+    :followed => side == round.move
+    :caught => side == round.move and side == round.guess
+  }
+}
+
+// The side that a habit calls for in a game's last round.
+pub spec fn called_for(game: [Round], habit: Habit) -> Side? {
+  cue_start = game.size - 1 - habit.cue.size
+  if not (every i, mark in habit.cue {
+    happened(mark, game.get(cue_start + i), game.get(cue_start + i - 1))
+  }) {
+    return none
+  }
+
+  match (habit.action, game.get(game.size - 2)) {
+    (:play(side), _) => side
+    (_, none) => none
+    (:stay, some(previous)) => previous.move
+    (:switch, some(previous)) => if previous.move is :heads { :tails } else { :heads }
+  }
+}
+
+pub spec fn happened(mark: Mark, round: Round?, previous: Round?) -> Bool {
+  some(played) = round else return false
+  heads = played.move is :heads
+  won = played.move != played.guess
+  stayed = previous is some(before) and before.move == played.move
+  switched = previous is not none and not stayed
+  match mark {
+    :heads => heads
+    :tails => not heads
+    :won => won
+    :lost => not won
+    :stayed => stayed
+    :switched => switched
+    :won_with_heads => won and heads
+    :won_with_tails => won and not heads
+    :lost_with_heads => not won and heads
+    :lost_with_tails => not won and not heads
+    :stayed_and_won => stayed and won
+    :stayed_and_lost => stayed and not won
+    :switched_and_won => switched and won
+    :switched_and_lost => switched and not won
+  }
+}
