@@ -6,6 +6,8 @@
 // habits. Their figures come from the tally.
 import ./echoes { Lag }
 import ./habit { Action, Figures, Habit, Mark }
+import ./recount { Figure }
+import ./round { Round }
 import ./tally { Tally }
 import ./window { Window }
 
@@ -22,6 +24,15 @@ const smallest_effect = 0.02
 
 pub type Pattern = cued(Habit) | echo(Lag)
 pub data Finding { pattern: Pattern, figures: Figures, could_be_luck: Bool }
+
+spec fn Finding.is_true_of(self, game: [Round]) -> Bool {
+  every figure: Figure {
+    recount.quoted(@figures, figure) == match @pattern {
+      :cued(cued) => recount.of_habit(game, cued, figure)
+      :echo(lag) => recount.of_echo(game, lag, figure)
+    }
+  }
+}
 
 // The rounds that ended with one window, and the model's log odds that such a round is heads.
 data Group { recent: Window, rounds: F64, is_heads: Bool, log_odds: F64 = 0.0 }
@@ -59,6 +70,8 @@ fn cost_among(habits: Int) -> F64 { 2.0 * F64(habits).ln() }
 
 // Returns the most telling habits, best first. If none is certain, it may return one hint.
 pub fn find_habits(counted: Tally) -> List<Finding> {
+  claim every finding in result { finding.is_true_of(counted.game) }
+
   cued = cued_habits(counted)
   echo = best_echo(counted) else return cued
 
@@ -74,6 +87,8 @@ fn strength(figures: Figures) -> F64 {
 
 // A lag of 1 is left out, since that's the habit of keeping the same side.
 fn best_echo(counted: Tally) -> Finding? {
+  claim if result is some(finding) { finding.is_true_of(counted.game) }
+
   var best: Finding? = none, to_beat = firm_evidence + cost_among(echoes.longest_lag - 1)
   for lag in 2..=echoes.longest_lag {
     figures = counted.echoes.figures(lag)
@@ -88,6 +103,8 @@ fn best_echo(counted: Tally) -> Finding? {
 }
 
 fn cued_habits(counted: Tally) -> List<Finding> {
+  claim every finding in result { finding.is_true_of(counted.game) }
+
   var groups = groups_of(counted), known = List<Habit>(), findings = List<Finding>()
   while known.size < most_habits {
     (best, evidence) = best_candidate(groups, known) else break

@@ -1,6 +1,7 @@
 // Exact counts of how often the player copied their own move from some rounds before. They show
 // loops and rhythms that are too long for a window.
 import ./habit { Figures }
+import ./recount { Figure }
 import ./round { Round, Side }
 
 // This is as far back as the reader looks.
@@ -15,11 +16,27 @@ pub type Echoes {
   earlier: [u8; longest_lag] = [0; longest_lag],
   followed: [Int; longest_lag] = [0; longest_lag],
   caught: [Int; longest_lag] = [0; longest_lag],
+  pub readonly game: ProofOnly<List<Round>> = proof_only([]),
+}
+  claim @rounds == @game.size
+  claim every i in 0..longest_lag {
+    @earlier[i] == if i < @game.size { code_of(@game[@game.size - 1 - i].move) } else { 0 }
+  }
+  claim every i in 0..longest_lag {
+    recount.of_echo(@game, i + 1, :chances) == max(@rounds - i - 1, 0)
+      and recount.of_echo(@game, i + 1, :followed) == @followed[i]
+      and recount.of_echo(@game, i + 1, :caught) == @caught[i]
+  }
+
+pub fn Echoes.new() -> Echoes {
+  claim result.game.is_empty()
+
+  Echoes {}
 }
 
-pub fn Echoes.new() -> Echoes { Echoes {} }
-
 pub simd fn Echoes.add(edit self, round: Round) {
+  claim @game == old @game + [round]
+
   move = code_of(round.move)
   is_caught = not round.is_win()
 
@@ -33,6 +50,7 @@ pub simd fn Echoes.add(edit self, round: Round) {
   @earlier.copy_items(0, 1, longest_lag - 1)
   @earlier[0] = move
   @rounds += 1
+  @game = proof_only(@game + [round])
 }
 
 fn code_of(side: Side) -> u8 {
@@ -40,5 +58,9 @@ fn code_of(side: Side) -> u8 {
 }
 
 pub fn Echoes.figures(self, lag: Lag) -> Figures {
+  claim every figure: Figure {
+    recount.quoted(result, figure) == recount.of_echo(@game, lag, figure)
+  }
+
   Figures { chances: max(@rounds - lag, 0), followed: @followed[lag - 1], caught: @caught[lag - 1] }
 }

@@ -7,6 +7,7 @@ pub type Game { pub readonly reader: Reader, pub readonly tally: Tally }
 
 pub fn Game.new(seed: Int, slot_count: Size = reader.usual_slot_count) -> Game {
   require slot_count > 0
+  claim result.tally.game.is_empty()
 
   Game { reader: Reader.new(seed, slot_count), tally: Tally.new() }
 }

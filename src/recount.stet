@@ -20,6 +20,15 @@ pub spec fn of_habit(game: [Round], habit: Habit, figure: Figure) -> Int {
     + Int(adds_to(figure, last, called_for(game, habit)))
 }
 
+// The same, for the habit of copying the move from `lag` rounds before.
+pub spec fn of_echo(game: [Round], lag: Int, figure: Figure) -> Int {
+  claim 0 <= result <= game.size
+
+  last = game.last() else return 0
+  of_echo(game[..game.size - 1], lag, figure)
+    + Int(adds_to(figure, last, game.get(game.size - 1 - lag)?.move))
+}
+
 // Whether a round adds to a figure, given the side that the habit called for.
 pub spec fn adds_to(figure: Figure, round: Round, side: Side?) -> Bool {
   match figure {

@@ -21,6 +21,7 @@ pub type Tally {
   pub readonly game: ProofOnly<List<Round>>,
 } where counts.size == window.count
   claim @rounds == @game.size and @caught == @game.count(round => round.move == round.guess)
+  claim @echoes.game == @game
   claim is_end_of(@recent, @game)
   claim every habit: Habit, figure: Figure {
     total(@counts, habit, figure, window.count) == recount.of_habit(@game, habit, figure)
