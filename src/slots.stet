@@ -54,7 +54,6 @@ inline fn Slot.least_used(self, check: u16) -> Way {
       lowest / entries_per_slot == @counts[(lowest % entries_per_slot) ^ shuffle].uses()
     }
 
-    prove u16(way) ^ shuffle < entries_per_slot and (u16(way) ^ shuffle) ^ shuffle == way by bits
     lowest = min(lowest, u16(@counts[way].uses()) * entries_per_slot + (u16(way) ^ shuffle))
   }
 

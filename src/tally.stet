@@ -30,15 +30,10 @@ pub type Tally {
 pub fn Tally.new() -> Tally {
   claim result.game.is_empty()
 
-  counts = List.filled(window.count, 0)
-  prove every habit: Habit, figure: Figure { total(counts, habit, figure, window.count) == 0 } by {
-    total_of_nothing(counts, habit, figure, window.count)
-  }
-
   Tally {
     rounds: 0,
     caught: 0,
-    counts,
+    counts: List.filled(window.count, 0),
     echoes: Echoes.new(),
     recent: window.empty,
     game: proof_only([]),
@@ -55,7 +50,6 @@ pub fn Tally.add(edit self, round: Round) {
   @counts[@recent] += 1
   @echoes.add(round)
 
-  prove is_end_of(@recent, @game)
   prove every habit: Habit, figure: Figure {
     total(@counts, habit, figure, window.count) == recount.of_habit(@game, habit, figure)
   } by {

@@ -1,3 +1,4 @@
+// Why counting windows gives the same figures as going through the game.
 part of tally
 
 spec fn is_end_of(recent: Window, game: [Round]) -> Bool {
@@ -17,11 +18,6 @@ spec fn total(counts: [Int], habit: Habit, figure: Figure, end: Int) -> Int {
   if end <= 1 or end > counts.size or end > window.count { return 0 }
   total(counts, habit, figure, end - 1)
     + if window_adds(end - 1, habit, figure) { counts[end - 1] } else { 0 }
-}
-
-proof fn total_of_nothing(counts: [Int], habit: Habit, figure: Figure, end: Int) {
-  require every count in counts { count == 0 }
-  claim total(counts, habit, figure, end) == 0
 }
 
 proof fn total_of_one_more(counts: [Int], recent: Window, habit: Habit, figure: Figure, end: Int) {
