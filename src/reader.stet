@@ -50,9 +50,12 @@ pub fn Reader.play(edit self, move: Side) -> Round {
   round
 }
 
-// Returns the context that has had the most weight, over the whole game.
-pub fn Reader.most_trusted(self) -> Context {
-  contexts.all[@mixer.trust.find_max_by(trust => trust) else panic("there are contexts")]
+// Returns the context that has had the most weight over the whole game, if it stands out with three
+// times its even share. When many contexts can see a habit, the best of them only leads by chance.
+pub fn Reader.most_trusted(self) -> Context? {
+  best = @mixer.trust.find_max_by(trust => trust) else panic("there are contexts")
+  if @mixer.trust[best] * F64(contexts.count) <= 3.0 * @mixer.trust.sum() { return none }
+  contexts.all[best]
 }
 
 simd fn Reader.learn(edit self, round: Round) {

@@ -22,7 +22,17 @@ test "a new tune replaces an old one" {
 test "the reader trusts a length that's long enough" {
   var reader = Reader.new(1, 256)
   _ = late_hits(edit reader, "HHHHHHHHHHT", 600)
-  expect reader.most_trusted().length >= 12
+  expect reader.most_trusted() is some(context) and context.length >= 12
+}
+
+// Short histories lead at first, because they learn sooner.
+test "no length stands out once many have learned the habit" {
+  var reader = Reader.new(1, 256), dice = random.new(2)
+  for _ in 0..50_000 {
+    _ = reader.play(if dice.chance(0.6) { :heads } else { :tails })
+  }
+
+  expect reader.most_trusted() is none
 }
 
 test "a table of one slot still learns a short habit" {

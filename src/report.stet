@@ -19,7 +19,10 @@ pub fn describe(finished: Game, player: Str) -> Text {
   match verdict(counted) {
     :read => {
       lines.push("That's more than luck.")
-      lines.push("It put most trust in {wording.context_phrase(finished.reader.most_trusted())}.")
+      lines.push(match finished.reader.most_trusted() {
+        some(context) => "It put most trust in {wording.context_phrase(context)}."
+        none => "It spread its trust over many lengths of history."
+      })
     }
     :escaped => lines.push("That's worse than a coin would do, so {player} outwitted the reader.")
     :undecided => lines.push("A tossed coin might have done the same.")

@@ -37,6 +37,13 @@ test "a short game claims little" {
     .contains("but it could be luck:\n\n1. Overall, you played heads.")
 }
 
+test "a player who works out every guess is said to have outwitted the reader" {
+  var current = Game.new(1, 64)
+  for _ in 0..300 { _ = current.play(current.reader.guess.opposite()) }
+  expect describe(current, "you")
+    .starts_with("The reader guessed 0 of 300 rounds (0%).\nThat's worse than a coin would do")
+}
+
 test "of 100 rounds, 40 to 60 could be luck" {
   verdicts = [39, 40, 60, 61].map(
     caught => verdict(tally_of(game_of("h".repeat(caught) + "H".repeat(100 - caught))))
