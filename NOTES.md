@@ -10,5 +10,22 @@
 3. Every figure that I'm told about my habits is what I'd get by recounting the game by hand,
    whatever collides in the table.
 4. However long we play, the table stays the same size, and a few million rounds take seconds.
-5. If I have a habit, the reader profits from it and the report names it. If I have none, it wins
-   about half the rounds, and luck is seldom passed off as a habit.
+5. If I have a simple habit, the reader profits from it and the report names it. If I have none, it
+   wins about half the rounds, and luck is seldom passed off as a habit.
+
+## Other rules
+- The report looks for cues of up to four rounds, and for copying the move of 2 to 32 rounds before.
+  It gives at most five habits, and leaves out one that's explained by those above it or that's
+  within two points of even.
+- If no habit is certain, the report may give one hint, and says that it could be luck. A fair coin
+  is told of a certain habit in at most about one game in 20.
+- A habit's chances are all the rounds that follow its whole cue, even if they overlap. The first
+  round is neither a repeat nor a switch.
+- Percentages are rounded half up: to a whole number, or to a tenth if they're out of 1,000 or more.
+- The reader only tosses a coin when its evidence is exactly even, so the same seed and moves give
+  the same game, and someone who runs a copy of it can win every round.
+- A game has no set length, and nothing is saved. Esc ends it as q does. Ctrl-C on the screen also
+  prints the report, and exits with 130.
+- The screen is used only if both input and output are terminals. Otherwise moves are the letters H
+  and T in either case, and whitespace is skipped. Any other byte ends the run with its line and
+  column, exit code 1 and no report. A bad command line exits with 2.
