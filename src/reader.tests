@@ -1,3 +1,5 @@
+import ./plain { PlainReader, TableSize, any_moves }
+
 // Plays a string of H and T over and over, and returns how many of the last 50 moves were guessed.
 fn late_hits(edit reader: Reader, tune: Str, rounds: Int) -> Int {
   played = List.filled_by(
@@ -90,4 +92,10 @@ test "each prediction is what a search of the game gives" (moves: [Side; 40]) {
   for i, context in contexts.all {
     expect (F64(reader.chances[i]) - plain_chance(context, game)).abs() < 0.000001
   }
+}
+
+test "every guess is the plain reader's" (seed: Int, size: TableSize) {
+  var reader = Reader.new(seed, size.slots), plain = PlainReader.new(seed, size.slots)
+  for move in any_moves(seed, 600) { expect reader.play(move) == plain.play(move) }
+  expect reader.mixer.trust[..] == plain.trust
 }
