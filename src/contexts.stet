@@ -2,12 +2,16 @@
 import ./round { Round, Side }
 
 // The last 64 rounds, with the latest in bit 0. Before the game, all were tails and were lost.
-pub data History { heads: u64 = 0, wins: u64 = 0 }
+// `turns` has two bits for each of the last 32: whether it was a switch, and whether it was a win.
+pub data History { heads: u64 = 0, wins: u64 = 0, turns: u64 = 0 }
 
-pub fn History.after(self, round: Round) -> History {
+pub inline fn History.after(self, round: Round) -> History {
+  is_heads = u64(round.move is :heads)
+  is_win = u64(round.is_win())
   History {
-    heads: (@heads <<% 1) | u64(round.move is :heads),
-    wins: (@wins <<% 1) | u64(round.is_win()),
+    heads: (@heads <<% 1) | is_heads,
+    wins: (@wins <<% 1) | is_win,
+    turns: (@turns <<% 2) | (((@heads ^ is_heads) & 1) << 1) | is_win,
   }
 }
 
@@ -41,17 +45,48 @@ pub inline fn Context.yes_side(self, history: History) -> Side {
   if @view is :sides { :heads } else { history.side(1).opposite() }
 }
 
+// How many bits it takes to say what a context sees.
+pub inline fn Context.key_bits(self) -> Int {
+  if @view is :switches_and_results { 2 * @length } else { @length }
+}
+
+// What a context sees, as a number.
+pub inline fn Context.key(self, history: History) -> u64 {
+  require @key_bits() < 64
+
+  seen = match @view {
+    :sides => history.heads
+    :results => history.wins
+    :switches_and_results => history.turns
+  }
+
+  seen & ((u64(1) << @key_bits()) - 1)
+}
+
 pub inline fn Context.hash(self, history: History) -> u64 {
   mask = (u64(1) << @length) - 1
   switches = history.heads ^ (history.heads >> 1)
-  seen = match @view {
+  @salted(match @view {
     :sides => history.heads & mask
     :results => history.wins & mask
     :switches_and_results => ((switches & mask) << 32) | (history.wins & mask)
+  })
+}
+
+// The hash of any history that has this key.
+pub fn Context.hash_of_key(self, key: u64) -> u64 {
+  if @view is not :switches_and_results { return @salted(key) }
+  var switches: u64 = 0, wins: u64 = 0
+  for ago in 0..@length {
+    switches |= ((key >> (2 * ago + 1)) & 1) << ago
+    wins |= ((key >> (2 * ago)) & 1) << ago
   }
 
-  salt = scramble(u64(64 * Int(@view) + @length + 1))
-  scramble(seen ^ salt)
+  @salted((switches << 32) | wins)
+}
+
+inline fn Context.salted(self, seen: u64) -> u64 {
+  scramble(seen ^ scramble(u64(64 * Int(@view) + @length + 1)))
 }
 
 // The table uses both ends of a hash, so each bit of the input has to reach both.

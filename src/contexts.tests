@@ -4,7 +4,7 @@ test "a history has the latest round in its lowest bit" {
   history = History {}
     .after(Round { move: :heads, guess: :heads })
     .after(Round { move: :tails, guess: :heads })
-  expect history == History { heads: 0b10, wins: 0b01 }
+  expect history == History { heads: 0b10, wins: 0b01, turns: 0b10_11 }
   expect history.side(1) == :tails and history.side(2) == :heads
 }
 
@@ -40,4 +40,12 @@ test "similar histories spread over the slots and the checks" {
   // 4,096 random hashes would have about 3,970 different values in any 16 bits.
   expect Set.of(hashes.map(hash => hash >> 48)).size > 3900
   expect Set.of(hashes.map(hash => u16.wrap(hash))).size > 3900
+}
+
+test "a key is enough to work out the hash" (game: List<Round>) {
+  var history = History {}
+  for round in game { history = history.after(round) }
+  for context in all {
+    expect context.hash_of_key(context.key(history)) == context.hash(history)
+  }
 }

@@ -2,9 +2,10 @@
 // when the move that it's about arrives.
 import random
 import ./contexts { Context, History }
+import ./memory { Memory }
 import ./mixer { Chances, Mixer }
 import ./round { Round, Side }
-import ./slots { Counts, Table }
+import ./slots { Counts }
 
 // These take 4 MiB, and hold about a million histories.
 pub const usual_slot_count = 1 << 16
@@ -12,10 +13,9 @@ pub const usual_slot_count = 1 << 16
 pub type Reader {
   pub readonly guess: Side,
   pub readonly history: History,
-  seen: Table,
+  seen: Memory,
   mixer: Mixer,
   // What the guess was made from, which is kept to learn from once the move is known.
-  hashes: [u64; contexts.count],
   chances: Chances,
   tie_breaker: random.Rng,
 }
@@ -27,9 +27,8 @@ pub fn Reader.new(seed: Int, slot_count: Size = usual_slot_count) -> Reader {
   var reader = Reader {
     guess: :heads,
     history: History {},
-    seen: Table.new(slot_count),
+    seen: Memory.new(slot_count),
     mixer: Mixer.new(),
-    hashes: [0; contexts.count],
     chances: [0.5; contexts.count],
     tie_breaker: random.new(seed),
   }
@@ -60,21 +59,14 @@ pub fn Reader.most_trusted(self) -> Context? {
 
 simd fn Reader.learn(edit self, round: Round) {
   @mixer.learn(@chances, round.move is :heads)
-  for i, context in contexts.all {
-    @seen.record(@hashes[i], round.move == context.yes_side(@history))
-  }
-
+  @seen.record(@history, round.move)
   @history = @history.after(round)
 }
 
 simd fn Reader.seal_guess(edit self) {
+  counts = @seen.counts(@history)
   for i, context in contexts.all {
-    @hashes[i] = context.hash(@history)
-    @seen.prefetch(@hashes[i])
-  }
-
-  for i, context in contexts.all {
-    @chances[i] = chance_of_heads(@seen.counts(@hashes[i]), context.yes_side(@history))
+    @chances[i] = chance_of_heads(counts[i], context.yes_side(@history))
   }
 
   lean = @mixer.lean(@chances)
@@ -84,6 +76,6 @@ simd fn Reader.seal_guess(edit self) {
 
 // This is Laplace's rule: it's even for a history that's new, and never certain.
 inline fn chance_of_heads(counts: Counts, yes_side: Side) -> F32 {
-  heads = if yes_side is :heads { counts.yes } else { counts.no }
-  (F32(heads) + 1.0) / (F32(counts.yes) + F32(counts.no) + 2.0)
+  heads = if yes_side is :heads { counts.yes() } else { counts.no() }
+  (F32(heads) + 1.0) / (F32(counts.yes()) + F32(counts.no()) + 2.0)
 }

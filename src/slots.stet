@@ -4,21 +4,25 @@
 // tell the entries of a slot apart. Histories that agree in both share an entry, so the counts are
 // good for guessing, but must never be quoted.
 
-const entries_per_slot = 16
+pub const entries_per_slot = 16
 
 // A position in a slot.
-type Way = Int where 0 <= it < entries_per_slot
+pub type Way = Int where 0 <= it < entries_per_slot
 
-// How often a yes-or-no question came out each way.
-pub data Counts { no: u8 = 0, yes: u8 = 0 }
+// How often a yes-or-no question came out each way. Both counts are in one number, with the yeses
+// in its high byte, so that they make one lane of a vector.
+pub data Counts { bits: u16 = 0 }
 
-fn Counts.uses(self) -> Int { Int(@no) + Int(@yes) }
+pub fn Counts.of(no: u8, yes: u8) -> Counts { Counts { bits: (u16(yes) << 8) | u16(no) } }
+pub inline fn Counts.no(self) -> u16 { @bits & 0xff }
+pub inline fn Counts.yes(self) -> u16 { @bits >> 8 }
+pub inline fn Counts.uses(self) -> u16 { @no() + @yes() }
 
 // A count that's full halves both, which keeps their ratio and lets old play fade.
-inline fn Counts.after(self, is_yes: Bool) -> Counts {
-  is_full = (if is_yes { @yes } else { @no }) == u8.max_value()
-  kept = if is_full { Counts { no: @no / 2, yes: @yes / 2 } } else { self }
-  Counts { no: kept.no + u8(not is_yes), yes: kept.yes + u8(is_yes) }
+pub inline fn Counts.after(self, is_yes: Bool) -> Counts {
+  answer: u16 = if is_yes { 0xff00 } else { 0x00ff }
+  kept = if @bits & answer == answer { (@bits >> 1) & 0x7f7f } else { @bits }
+  Counts { bits: kept + (answer & 0x0101) }
 }
 
 // The checks lie side by side, so that one vector comparison searches the slot. An unused entry
@@ -28,50 +32,34 @@ type Slot {
   counts: [Counts; entries_per_slot] = [Counts {}; entries_per_slot],
 }
 
-inline fn Slot.find(self, check: u16) -> Way? {
-  claim result == @checks.find(check)
-
-  var matches: u32 = 0
-  for way in 0..entries_per_slot {
-    matches |= if @checks[way] == check { u32(1) << way } else { 0 }
-  }
-
-  Way.of(matches.trailing_zeros())
+// A check goes to the entry of lowest rank, which is its own or else one of the least used. So one
+// search, with no branch, serves both to find and to evict.
+//
+// The low bits say which entry it is. They're shuffled by the check, because if ties always went to
+// the first entry, newcomers would only evict each other, and the other entries that were used once
+// would stay forever.
+inline fn Slot.rank(self, way: Way, check: u16) -> u16 {
+  worth = if @checks[way] == check { 0 } else { @counts[way].uses() + 1 }
+  (worth << 4) | ((u16(way) ^ check) & 15)
 }
 
-// The newcomer's check breaks ties. If they always went to the first entry, newcomers would only
-// evict each other, and the other entries that were used once would stay forever.
-inline fn Slot.least_used(self, check: u16) -> Way {
-  claim every counts in @counts { @counts[result].uses() <= counts.uses() }
-
-  shuffle = check % entries_per_slot
+inline fn Slot.lowest_rank(self, check: u16) -> u16 {
   var lowest = u16.max_value()
-  for way in 0..entries_per_slot {
-    invariant every earlier in 0..way { lowest / entries_per_slot <= @counts[earlier].uses() }
-    invariant if way == 0 {
-      lowest == u16.max_value()
-    } else {
-      lowest / entries_per_slot == @counts[(lowest % entries_per_slot) ^ shuffle].uses()
-    }
-
-    lowest = min(lowest, u16(@counts[way].uses()) * entries_per_slot + (u16(way) ^ shuffle))
-  }
-
-  Int((lowest % entries_per_slot) ^ shuffle)
+  for way in 0..entries_per_slot { lowest = min(lowest, @rank(way, check)) }
+  lowest
 }
 
-// The entry that a record changes: the check's own, or else one of the least used.
-spec fn Slot.target(self, check: u16) -> Int { @find(check) else @least_used(check) }
+// What the table keeps of a hash. Two hashes with the same address share an entry.
+pub data Address { slot: Size, check: u16 }
 
-inline fn Slot.record(edit self, check: u16, is_yes: Bool) {
-  if @find(check) is some(way) {
-    @counts[way] = @counts[way].after(is_yes)
-  } else {
-    way = @least_used(check)
-    @checks[way] = check
-    @counts[way] = Counts {}.after(is_yes)
-  }
-}
+// The entry that an address would be counted in, until the table next changes.
+pub type Entry { address: Address, rank: u16 }
+
+pub inline fn Entry.way(self) -> Way { Int((@rank ^ @address.check) & 15) }
+pub inline fn Entry.is_own(self) -> Bool { @rank < 16 }
+
+// Whether counting here would evict a history that has been used this many times or more.
+pub inline fn Entry.evicts_uses(self, uses: u8) -> Bool { @rank >= (u16(uses) + 1) << 4 }
 
 pub type Table { slots: List<Slot> } where slots.size > 0
 
@@ -83,34 +71,61 @@ pub fn Table.new(slot_count: Size) -> Table {
 
 pub spec fn Table.slot_count(self) -> Int { @slots.size }
 
-// Starts loading a hash's slot, so that the cache misses of many lookups overlap.
-pub inline fn Table.prefetch(self, hash: u64) { @slots.prefetch(@slot_of(hash)) }
-
-// Returns zeros for a hash that was never seen, or that has been evicted.
-pub inline fn Table.counts(self, hash: u64) -> Counts {
-  slot = @slots[@slot_of(hash)]
-  if slot.find(check_of(hash)) is some(way) { slot.counts[way] } else { Counts {} }
+// The slot comes from the top of the hash, and the check from the bottom.
+pub inline fn Table.address(self, hash: u64) -> Address {
+  Address { slot: Int(hash.mul_high(u64(@slots.size))), check: u16.wrap(hash) }
 }
 
-// Counts one more answer for a hash. A new hash takes the place of its slot's least used entry.
-pub inline fn Table.record(edit self, hash: u64, is_yes: Bool) {
-  claim @slots.size == old @slots.size
-  claim @counts(hash) == (old self).counts(hash).after(is_yes)
+// Starts loading a slot, so that its cache miss overlaps other work.
+pub inline fn Table.prefetch(self, address: Address) { @slots.prefetch(address.slot) }
 
-  // Every entry but one is untouched, in this slot and in all the others.
-  claim every at, slot in old @slots {
-    every way in 0..entries_per_slot {
-      (at == @slot_of(hash) and way == slot.target(check_of(hash)))
-        or (@slots[at].checks[way] == slot.checks[way]
-          and @slots[at].counts[way] == slot.counts[way])
+// Returns the address's own entry, or else one of the least used in its slot.
+pub inline fn Table.find(self, address: Address) -> Entry {
+  tested claim result.address == address
+  tested claim result.is_own() == @slots[address.slot].checks.has(address.check)
+  tested claim if result.is_own() { @slots[address.slot].checks[result.way()] == address.check }
+
+  tested claim if not result.is_own() {
+    every counts in @slots[address.slot].counts {
+      @slots[address.slot].counts[result.way()].uses() <= counts.uses()
     }
   }
 
-  at = @slot_of(hash)
-  @slots[at].record(check_of(hash), is_yes)
+  require address.slot < @slots.size
+
+  Entry { address, rank: @slots[address.slot].lowest_rank(address.check) }
 }
 
-// The slot comes from the top of the hash, and the check from the bottom.
-inline fn Table.slot_of(self, hash: u64) -> Int { Int(hash.mul_high(u64(@slots.size))) }
+// Returns zeros for a history that was never seen, or that has been evicted.
+pub inline fn Table.counts(self, entry: Entry) -> Counts {
+  require entry.address.slot < @slots.size
 
-inline fn check_of(hash: u64) -> u16 { u16.wrap(hash) }
+  held = @slots[entry.address.slot].counts[entry.way()]
+  if entry.is_own() { held } else { Counts {} }
+}
+
+// Gives an entry to the address that it was found for.
+pub inline fn Table.put(edit self, entry: Entry, counts: Counts) {
+  require entry.address.slot < @slots.size
+  claim @slots.size == old @slots.size
+  tested claim @held_at(entry.address.slot, entry.way()) == (entry.address.check, counts)
+
+  // Every entry but one is untouched, in this slot and in all the others.
+  tested claim every at in 0..@slots.size {
+    every way in 0..entries_per_slot {
+      (at == entry.address.slot and way == entry.way())
+        or @held_at(at, way) == (old self).held_at(at, way)
+    }
+  }
+
+  edit slot = @slots[entry.address.slot]
+  slot.checks[entry.way()] = entry.address.check
+  slot.counts[entry.way()] = counts
+}
+
+// Returns one entry's check and counts.
+pub inline fn Table.held_at(self, slot: Size, way: Way) -> (u16, Counts) {
+  require slot < @slots.size
+
+  (@slots[slot].checks[way], @slots[slot].counts[way])
+}

@@ -1,0 +1,59 @@
+import ./plain { TableSize, any_moves }
+import ./round { Round }
+
+// Runs a game through a memory and through a table with no cache, and returns the memory.
+fn compare_with_table(moves: [Side], slot_count: Size) -> Memory {
+  var cached = Memory.new(slot_count), bare = Table.new(slot_count), history = History {}
+  for at, move in moves {
+    addresses = contexts.all.map(context => bare.address(context.hash(history)))
+    expect cached.counts(history)[..] == addresses.map(address => bare.counts(bare.find(address)))
+    cached.record(history, move)
+    for i, context in contexts.all {
+      entry = bare.find(addresses[i])
+      bare.put(entry, bare.counts(entry).after(move == context.yes_side(history)))
+    }
+
+    history = history.after(Round { move, guess: moves[at / 2] })
+  }
+
+  // Once everything is recalled, every entry has to be in the same place.
+  var recalled = copy cached
+  for slot in 0..slot_count { recalled.recall(slot) }
+  expect recalled.table == bare
+  cached
+}
+
+test "the cache changes no count and no eviction" (seed: Int, size: TableSize) {
+  _ = compare_with_table(any_moves(seed, 400), size.slots)
+}
+
+test "counts are lent at their second use" {
+  expect compare_with_table([:tails], 64).cells.all(cell => cell == Counts {})
+  expect compare_with_table([:tails, :tails], 64).cells.count(cell => cell != Counts {}) == 22
+}
+
+test "a hash that collides with a lent history shares its counts" {
+  var memory = compare_with_table([:tails, :tails], 64)
+  twin = contexts.all[0].hash(History {}) ^ (1 << 20)
+  expect memory.counts_in_table(twin) == Counts.of(no: 2, yes: 0)
+  memory.record_in_table(twin, true, none)
+  expect memory.counts(History {})[0] == Counts.of(no: 2, yes: 1)
+}
+
+test "large counts aren't taken for a receipt" {
+  var memory = compare_with_table([:tails, :tails], 1)
+  for i in 0..300 {
+    memory.record_in_table(7, i % 2 == 0, none)
+    expect memory.counts_in_table(7) == Counts.of(no: u8((i + 1) / 2), yes: u8(i / 2 + 1))
+  }
+}
+
+test "a cell's number gives back its history's hash" (game: List<Round>) {
+  var history = History {}
+  for round in game { history = history.after(round) }
+  for i, context in contexts.all {
+    if has_cells(context) {
+      expect hash_of_cell(cell_of(i, history)) == context.hash(history)
+    }
+  }
+}
