@@ -29,8 +29,10 @@ pub type View = sides | results | switches_and_results
 pub type Length = Int where 0 <= it <= 32
 pub data Context { view: View, length: Length }
 
-// The weights of 24 contexts fill three vectors.
-pub const count = 24
+// The contexts are worked on as three vectors of eight.
+pub const rows = 3
+pub const lanes = 8
+pub const count = rows * lanes
 
 pub const all: List<Context> = contexts_of(:sides, [0, 1, 2, 3, 4, 5, 6, 8, 12, 16, 24, 32])
   + contexts_of(:results, [0, 1, 2, 3, 4, 6])
@@ -43,6 +45,13 @@ fn contexts_of(view: View, lengths: [Length]) -> List<Context> {
 // The side that a "yes" in the table stands for, which is heads or else a switch.
 pub inline fn Context.yes_side(self, history: History) -> Side {
   if @view is :sides { :heads } else { history.side(1).opposite() }
+}
+
+// Makes a table with a lane for each context.
+pub fn in_rows<T: Plain>(value_for: fn(Context) -> T) -> [[T; lanes]; rows] {
+  var values = [[value_for(all[0]); lanes]; rows]
+  for i, context in all { values[i / lanes][i % lanes] = value_for(context) }
+  values
 }
 
 // How many bits it takes to say what a context sees.

@@ -7,13 +7,15 @@
 //
 // The cache changes no answer. If a colliding hash finds a receipt, or an eviction might depend on
 // counts that are lent, the slot's counts are recalled first.
+part exchange
+
 import hint
-import ./contexts { Context, History }
+import ./contexts { Context, History, lanes, rows }
 import ./round { Side }
-import ./slots { Address, Counts, Entry, Table }
+import ./slots { Address, Counts, Entry, Table, answer, unseen }
 
 // Each context's counts for one history.
-pub type Lookup = [Counts; contexts.count]
+pub type Lookup = [[Counts; lanes]; rows]
 
 // Nearly every eviction is of an entry that was used once. It can't then matter what's lent.
 const uses_to_lend = 2
@@ -32,22 +34,32 @@ inline fn cell_of(i: Int, history: History) -> Int {
   first_cells[i] + Int(contexts.all[i].key(history))
 }
 
-// A cell that has nothing on loan is zero.
-pub type Memory { table: Table, cells: List<Counts> } where cells.size == cell_count
+pub type Memory {
+  table: Table,
+  // A cell that has nothing on loan is `unseen`.
+  cells: List<Counts>,
+  // For each slot, a bit for each entry that holds a receipt.
+  loans: List<u16>,
+} where cells.size == cell_count
 
 pub fn Memory.new(slot_count: Size) -> Memory {
   require slot_count > 0
 
-  Memory { table: Table.new(slot_count), cells: List.filled(cell_count, Counts {}) }
+  Memory {
+    table: Table.new(slot_count),
+    cells: List.filled(cell_count, unseen),
+    loans: List.filled(slot_count, 0),
+  }
 }
 
 pub spec fn Memory.slot_count(self) -> Int { @table.slot_count() }
 
 pub simd fn Memory.counts(self, history: History) -> Lookup {
-  var found = [Counts {}; contexts.count]
+  var found = [[unseen; lanes]; rows]
   for i, context in contexts.all {
-    if has_cells(context) { found[i] = @cells[cell_of(i, history)] }
-    if found[i] == Counts {} { found[i] = @counts_in_table(context.hash(history)) }
+    edit counts = found[i / lanes][i % lanes]
+    if has_cells(context) { counts = @cells[cell_of(i, history)] }
+    if counts == unseen { counts = @counts_in_table(context.hash(history)) }
   }
 
   found
@@ -56,8 +68,9 @@ pub simd fn Memory.counts(self, history: History) -> Lookup {
 simd fn Memory.counts_in_table(self, hash: u64) -> Counts {
   hint.no_inline()
   address = @table.address(hash)
-  held = @table.counts(@table.find(address))
-  if may_be_receipt(held) and @borrower(address, held) is some(cell) { @cells[cell] } else { held }
+  entry = @table.find(address)
+  held = @table.counts(entry)
+  if entry.is_own() and @is_lent(entry) { @cells[@borrower(address, held)] } else { held }
 }
 
 // Counts a move as what followed this history, in each context in turn.
@@ -67,8 +80,8 @@ pub simd fn Memory.record(edit self, history: History, move: Side) {
   for i, context in contexts.all {
     is_yes = move == context.yes_side(history)
     cell: Int? = if has_cells(context) { cell_of(i, history) } else { none }
-    if cell is some(at) and @cells[at] != Counts {} {
-      @cells[at] = @cells[at].after(is_yes)
+    if cell is some(at) and @cells[at] != unseen {
+      @cells[at] = @cells[at].after(answer(is_yes))
     } else {
       @record_in_table(context.hash(history), is_yes, cell)
     }
@@ -84,55 +97,53 @@ simd fn Memory.record_in_table(edit self, hash: u64, is_yes: Bool, cell: Int?) {
     entry = @table.find(address)
   }
 
-  counts = @table.counts(entry).after(is_yes)
-  if cell is some(at) and counts.uses() >= uses_to_lend {
-    @cells[at] = counts
-    @table.put(entry, receipt_for(at))
-  } else {
-    @table.put(entry, counts)
-  }
+  counts = @table.counts(entry).after(answer(is_yes))
+  if cell is some(at) { @put_short(entry, at, counts) } else { @table.put(entry, counts) }
+}
+
+// Stores the counts of a history that has a cell, and lends them to it if they're used enough.
+inline fn Memory.put_short(edit self, entry: Entry, cell: Int, counts: Counts) {
+  is_lent = counts.uses() >= uses_to_lend
+  @cells[cell] = if is_lent { counts } else { unseen }
+  @table.put(entry, if is_lent { receipt_for(cell) } else { counts })
+  @loans[entry.address.slot] |= u16(is_lent) << entry.way()
 }
 
 inline fn Memory.may_need_recall(self, entry: Entry) -> Bool {
-  may_be_receipt(@table.counts(entry)) or entry.evicts_uses(uses_to_lend)
+  entry.evicts_uses(uses_to_lend) or @is_lent(entry)
+}
+
+inline fn Memory.is_lent(self, entry: Entry) -> Bool {
+  (@loans[entry.address.slot] >> entry.way()) & 1 == 1
 }
 
 // Moves all of a slot's counts back into it. Each is lent again when its history next comes up.
 simd fn Memory.recall(edit self, slot: Size) {
   hint.no_inline()
-  for way in 0..slots.entries_per_slot {
-    (check, held) = @table.held_at(slot, way)
-    if may_be_receipt(held) and @borrower(Address { slot, check }, held) is some(cell) {
-      @table.put(@table.find(Address { slot, check }), @cells[cell])
-      @cells[cell] = Counts {}
-    }
+  while @loans[slot] != 0 {
+    (check, receipt) = @table.held_at(slot, @loans[slot].trailing_zeros())
+    address = Address { slot, check }
+    cell = @borrower(address, receipt)
+    @table.put(@table.find(address), @cells[cell])
+    @cells[cell] = unseen
+    @loans[slot] &= @loans[slot] - 1
   }
 }
 
-// A receipt looks like two counts of 128 or more, which keeps the table from evicting it. Its other
-// bits are the last 14 of its cell's number.
-const receipt_mark = 0x8080
-const receipt_numbers = 1 << 14
+// A receipt has its top bit set, so that the table takes it for a count of 128 or more and doesn't
+// evict it. Its other bits are the last 15 of its cell's number.
+const receipt_mark = 1 << 15
 
-fn receipt_for(cell: Int) -> Counts {
-  number = cell % receipt_numbers
-  Counts.of(no: u8(128 + number % 128), yes: u8(128 + number / 128))
-}
+fn receipt_for(cell: Int) -> Counts { Counts(u16(receipt_mark + cell % receipt_mark)) }
 
-inline fn may_be_receipt(held: Counts) -> Bool { held.bits & receipt_mark == receipt_mark }
-
-// Returns the cell that an entry's counts are lent to. It's none if they're real counts that only
-// look like a receipt.
-fn Memory.borrower(self, address: Address, held: Counts) -> Int? {
-  require may_be_receipt(held)
-
+// Returns the cell that an entry's counts are lent to.
+fn Memory.borrower(self, address: Address, receipt: Counts) -> Int {
   hint.no_inline()
-  number = Int(held.no() - 128) + 128 * Int(held.yes() - 128)
-  for cell in number..cell_count by receipt_numbers {
-    if @cells[cell] != Counts {} and @table.address(hash_of_cell(cell)) == address { return cell }
+  for cell in Int(u16(receipt)) - receipt_mark..cell_count by receipt_mark {
+    if @cells[cell] != unseen and @table.address(hash_of_cell(cell)) == address { return cell }
   }
 
-  none
+  panic("every receipt is for a cell")
 }
 
 fn hash_of_cell(cell: Int) -> u64 {

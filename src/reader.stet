@@ -1,11 +1,13 @@
 // The mind reader. It ends each round by sealing its guess for the next, so a guess already exists
 // when the move that it's about arrives.
+part batch
+
+import hint
 import random
-import ./contexts { Context, History }
-import ./memory { Memory }
-import ./mixer { Chances, Mixer }
+import ./contexts { Context, History, lanes, rows }
+import ./memory { Lookup, Memory }
+import ./mixer { Chances, Mixer, Trust }
 import ./round { Round, Side }
-import ./slots { Counts }
 
 // These take 4 MiB, and hold about a million histories.
 pub const usual_slot_count = 1 << 16
@@ -15,6 +17,7 @@ pub type Reader {
   pub readonly history: History,
   seen: Memory,
   mixer: Mixer,
+  trust: Trust,
   // What the guess was made from, which is kept to learn from once the move is known.
   chances: Chances,
   tie_breaker: random.Rng,
@@ -29,7 +32,8 @@ pub fn Reader.new(seed: Int, slot_count: Size = usual_slot_count) -> Reader {
     history: History {},
     seen: Memory.new(slot_count),
     mixer: Mixer.new(),
-    chances: [0.5; contexts.count],
+    trust: Trust.new(),
+    chances: [[0.5; lanes]; rows],
     tie_breaker: random.new(seed),
   }
 
@@ -52,30 +56,52 @@ pub fn Reader.play(edit self, move: Side) -> Round {
 // Returns the context that has had the most weight over the whole game, if it stands out with three
 // times its even share. When many contexts can see a habit, the best of them only leads by chance.
 pub fn Reader.most_trusted(self) -> Context? {
-  best = @mixer.trust.find_max_by(trust => trust) else panic("there are contexts")
-  if @mixer.trust[best] * F64(contexts.count) <= 3.0 * @mixer.trust.sum() { return none }
+  best = @trust.totals.find_max_by(trust => trust) else panic("there are contexts")
+  if @trust.totals[best] * F64(contexts.count) <= 3.0 * @trust.totals.sum() { return none }
   contexts.all[best]
 }
 
 simd fn Reader.learn(edit self, round: Round) {
   @mixer.learn(@chances, round.move is :heads)
+  @trust.add([@mixer])
   @seen.record(@history, round.move)
   @history = @history.after(round)
 }
 
 simd fn Reader.seal_guess(edit self) {
-  counts = @seen.counts(@history)
-  for i, context in contexts.all {
-    @chances[i] = chance_of_heads(counts[i], context.yes_side(@history))
-  }
-
-  lean = @mixer.lean(@chances)
-  is_heads = if lean == 0.0 { @tie_breaker.below(2) == 0 } else { lean > 0.0 }
-  @guess = if is_heads { :heads } else { :tails }
+  @chances = chances_of_heads(@seen.counts(@history), @history)
+  @guess = @choose(@mixer.lean(@chances))
 }
 
+fn Reader.choose(edit self, lean: F32) -> Side {
+  is_heads = if lean == 0.0 { @tie_breaker.below(2) == 0 } else { lean > 0.0 }
+  if is_heads { :heads } else { :tails }
+}
+
+// Whether each context counts heads as a yes, after tails and after heads.
+const is_heads_a_yes = [
+  contexts.in_rows(context => i32(context.yes_side(History { heads: 0 }) is :heads)),
+  contexts.in_rows(context => i32(context.yes_side(History { heads: 1 }) is :heads)),
+]
+
 // This is Laplace's rule: it's even for a history that's new, and never certain.
-inline fn chance_of_heads(counts: Counts, yes_side: Side) -> F32 {
-  heads = if yes_side is :heads { counts.yes() } else { counts.no() }
-  (F32(heads) + 1.0) / (F32(counts.yes()) + F32(counts.no()) + 2.0)
+inline fn chances_of_heads(found: Lookup, history: History) -> Chances {
+  var chances = [[F32(0); lanes]; rows]
+  for row in 0..rows {
+    for lane in 0..lanes {
+      both = i32(u16(found[row][lane]))
+      (no, yes) = (F32(both & 0xff) + 1.0, F32(both >> 8) + 1.0)
+
+      // The first row only looks at sides.
+      heads = if row == 0 or is_heads_a_yes[Int(history.heads & 1)][row][lane] != 0 {
+        yes
+      } else {
+        no
+      }
+
+      chances[row][lane] = heads / (yes + no)
+    }
+  }
+
+  chances
 }

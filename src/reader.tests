@@ -90,12 +90,67 @@ test "each prediction is what a search of the game gives" (moves: [Side; 40]) {
   var reader = Reader.new(0, 1024), game = List<Round>()
   for move in moves { game.push(reader.play(move)) }
   for i, context in contexts.all {
-    expect (F64(reader.chances[i]) - plain_chance(context, game)).abs() < 0.000001
+    expect (F64(reader.chances[i / lanes][i % lanes]) - plain_chance(context, game)).abs()
+      < 0.000001
   }
 }
 
 test "every guess is the plain reader's" (seed: Int, size: TableSize) {
   var reader = Reader.new(seed, size.slots), plain = PlainReader.new(seed, size.slots)
   for move in any_moves(seed, 600) { expect reader.play(move) == plain.play(move) }
-  expect reader.mixer.trust[..] == plain.trust
+  expect reader.trust.totals[..] == plain.trust
+}
+
+const unplayed = Round { move: :heads, guess: :heads }
+
+// The player turns some moves over after a win, so that a wrong guess would also change the game.
+test "batches of any size get the plain reader's guesses" (
+  seed: Int,
+  size: TableSize,
+  cuts: [u8; 4],
+  is_reactive: Bool,
+) {
+  var reader = Reader.new(seed, size.slots), plain = PlainReader.new(seed, size.slots)
+  moves = any_moves(seed, 1500)
+  var start = 0, has_won = false
+  for batch_size in cuts.map(cut => Int(cut)) + [moves.size - cuts.sum(cut => Int(cut))] {
+    var played = List.filled(batch_size, unplayed)
+    reader.play_all(
+      edit played,
+      (at, history) => turned(moves[start + at], is_reactive and history.wins & 1 == 1),
+    )
+
+    for at, round in played {
+      expect round == plain.play(turned(moves[start + at], is_reactive and has_won))
+      has_won = round.is_win()
+    }
+
+    expect reader.guess == plain.guess and reader.trust.totals[..] == plain.trust
+    start += batch_size
+  }
+}
+
+fn turned(side: Side, is_turned: Bool) -> Side {
+  if is_turned { side.opposite() } else { side }
+}
+
+test "later moves of a batch don't change a guess" (seed: Int, others: [Side; 20], kept: u8) {
+  moves = any_moves(seed, 300)
+  changed = moves[..kept] + others
+  var first = Reader.new(seed, 1024), first_played = List.filled(moves.size, unplayed)
+  var second = Reader.new(seed, 1024), second_played = List.filled(changed.size, unplayed)
+  first.play_all(edit first_played, (at, _) => moves[at])
+  second.play_all(edit second_played, (at, _) => changed[at])
+  for at in 0..=Int(kept) { expect first_played[at].guess == second_played[at].guess }
+}
+
+// Real play seldom ties once its histories are in their cells, so this plants even counts.
+test "a tie in the middle of a batch is tossed for" (seed: Int) {
+  var batched = Reader.new(seed, 4096), played = [unplayed; 5]
+  for move in [Side.heads, :heads, :heads, :tails, :tails] { batched.seen.record(History {}, move) }
+  batched.guess = :tails
+  var single = copy batched
+  batched.play_all(edit played, (_, _) => :tails)
+  for round in played { expect round == single.play(:tails) }
+  expect batched.tie_breaker.next() == single.tie_breaker.next()
 }

@@ -11,25 +11,30 @@ pub type Way = Int where 0 <= it < entries_per_slot
 
 // How often a yes-or-no question came out each way. Both counts are in one number, with the yeses
 // in its high byte, so that they make one lane of a vector.
-pub data Counts { bits: u16 = 0 }
+pub type Counts = distinct u16
 
-pub fn Counts.of(no: u8, yes: u8) -> Counts { Counts { bits: (u16(yes) << 8) | u16(no) } }
-pub inline fn Counts.no(self) -> u16 { @bits & 0xff }
-pub inline fn Counts.yes(self) -> u16 { @bits >> 8 }
-pub inline fn Counts.uses(self) -> u16 { @no() + @yes() }
+pub const unseen = Counts(0)
 
-// A count that's full halves both, which keeps their ratio and lets old play fade.
-pub inline fn Counts.after(self, is_yes: Bool) -> Counts {
-  answer: u16 = if is_yes { 0xff00 } else { 0x00ff }
-  kept = if @bits & answer == answer { (@bits >> 1) & 0x7f7f } else { @bits }
-  Counts { bits: kept + (answer & 0x0101) }
+pub fn counts_of(no: u8, yes: u8) -> Counts { Counts((u16(yes) << 8) | u16(no)) }
+pub inline fn Counts.uses(self) -> u16 { (u16(self) & 0xff) + (u16(self) >> 8) }
+
+// An answer is a mask of the byte that counts it.
+pub inline fn answer(is_yes: Bool) -> u16 {
+  if is_yes { 0xff00 } else { 0x00ff }
+}
+
+// A count that's full halves both, which keeps their ratio and lets old play fade. So neither can
+// carry, and the sum needs no guard.
+pub inline fn Counts.after(self, given: u16) -> Counts {
+  bits = u16(self)
+  Counts((if bits & given == given { (bits >> 1) & 0x7f7f } else { bits }) +% (given & 0x0101))
 }
 
 // The checks lie side by side, so that one vector comparison searches the slot. An unused entry
 // needs no marker: it has no counts, so it predicts nothing and is the first to give way.
 type Slot {
   checks: [u16; entries_per_slot] = [0; entries_per_slot],
-  counts: [Counts; entries_per_slot] = [Counts {}; entries_per_slot],
+  counts: [Counts; entries_per_slot] = [unseen; entries_per_slot],
 }
 
 // A check goes to the entry of lowest rank, which is its own or else one of the least used. So one
@@ -39,8 +44,8 @@ type Slot {
 // the first entry, newcomers would only evict each other, and the other entries that were used once
 // would stay forever.
 inline fn Slot.rank(self, way: Way, check: u16) -> u16 {
-  worth = if @checks[way] == check { 0 } else { @counts[way].uses() + 1 }
-  (worth << 4) | ((u16(way) ^ check) & 15)
+  worth = if @checks[way] == check { 0 } else { (@counts[way].uses() + 1) << 4 }
+  worth | ((u16(way) ^ check) & 15)
 }
 
 inline fn Slot.lowest_rank(self, check: u16) -> u16 {
@@ -53,7 +58,7 @@ inline fn Slot.lowest_rank(self, check: u16) -> u16 {
 pub data Address { slot: Size, check: u16 }
 
 // The entry that an address would be counted in, until the table next changes.
-pub type Entry { address: Address, rank: u16 }
+pub type Entry { pub readonly address: Address, rank: u16 }
 
 pub inline fn Entry.way(self) -> Way { Int((@rank ^ @address.check) & 15) }
 pub inline fn Entry.is_own(self) -> Bool { @rank < 16 }
@@ -96,12 +101,31 @@ pub inline fn Table.find(self, address: Address) -> Entry {
   Entry { address, rank: @slots[address.slot].lowest_rank(address.check) }
 }
 
+// Searches two slots at once, one in each half of a vector.
+pub inline fn Table.find_two(self, first: Address, second: Address) -> [Entry; 2] {
+  require first.slot < @slots.size, second.slot < @slots.size
+  tested claim result == [@find(first), @find(second)]
+
+  var left = [u16(0); 16], right = [u16(0); 16], lowest = [u16(0); 16], folded = [u16(0); 16]
+  for way in 0..16 { left[way] = @slots[first.slot].rank(way, first.check) }
+  for way in 0..16 { right[way] = @slots[second.slot].rank(way, second.check) }
+  for k in 0..16 {
+    lowest[k] =
+      min(if k < 8 { left[k] } else { right[k] }, if k < 8 { left[k + 8] } else { right[k - 8] })
+  }
+
+  for k in 0..16 { folded[k] = min(lowest[k], lowest[k ^ 4]) }
+  for k in 0..16 { lowest[k] = min(folded[k], folded[k ^ 2]) }
+  for k in 0..16 { folded[k] = min(lowest[k], lowest[k ^ 1]) }
+  [Entry { address: first, rank: folded[0] }, Entry { address: second, rank: folded[8] }]
+}
+
 // Returns zeros for a history that was never seen, or that has been evicted.
 pub inline fn Table.counts(self, entry: Entry) -> Counts {
   require entry.address.slot < @slots.size
 
   held = @slots[entry.address.slot].counts[entry.way()]
-  if entry.is_own() { held } else { Counts {} }
+  if entry.is_own() { held } else { unseen }
 }
 
 // Gives an entry to the address that it was found for.

@@ -1,8 +1,8 @@
-fn Table.counts_of(self, hash: u64) -> Counts { @counts(@find(@address(hash))) }
+fn Table.counted_for(self, hash: u64) -> Counts { @counts(@find(@address(hash))) }
 
 fn Table.record(edit self, hash: u64, is_yes: Bool) {
   entry = @find(@address(hash))
-  @put(entry, @counts(entry).after(is_yes))
+  @put(entry, @counts(entry).after(answer(is_yes)))
 }
 
 fn record_times(edit counted: Table, hash: u64, is_yes: Bool, times: Int) {
@@ -14,18 +14,18 @@ test "hashes that share a slot are counted apart" {
   record_times(edit counted, 0, true, 3)
   record_times(edit counted, 0x100, false, 2)
   counted.record(0, false)
-  expect counted.counts_of(0) == Counts.of(no: 1, yes: 3)
-  expect counted.counts_of(0x100) == Counts.of(no: 2, yes: 0)
-  expect counted.counts_of(1) == Counts {}
+  expect counted.counted_for(0) == counts_of(no: 1, yes: 3)
+  expect counted.counted_for(0x100) == counts_of(no: 2, yes: 0)
+  expect counted.counted_for(1) == unseen
 }
 
 test "a full count halves both" {
   var counted = Table.new(1)
   record_times(edit counted, 7, false, 10)
   record_times(edit counted, 7, true, 255)
-  expect counted.counts_of(7) == Counts.of(no: 10, yes: 255)
+  expect counted.counted_for(7) == counts_of(no: 10, yes: 255)
   counted.record(7, true)
-  expect counted.counts_of(7) == Counts.of(no: 5, yes: 128)
+  expect counted.counted_for(7) == counts_of(no: 5, yes: 128)
 }
 
 test "the least used entry gives way, and the newcomer inherits nothing" {
@@ -36,16 +36,16 @@ test "the least used entry gives way, and the newcomer inherits nothing" {
   }
 
   counted.record(99, false)
-  expect counted.counts_of(99) == Counts.of(no: 1, yes: 0)
+  expect counted.counted_for(99) == counts_of(no: 1, yes: 0)
   for hash in u64(1)..17 {
-    expect counted.counts_of(hash) == Counts.of(no: 0, yes: if hash == rare { 0 } else { 3 })
+    expect counted.counted_for(hash) == counts_of(no: 0, yes: if hash == rare { 0 } else { 3 })
   }
 }
 
 test "entries that were used once don't stay forever" {
   var counted = Table.new(1)
   for hash in u64(1)..=32 { counted.record(hash, true) }
-  for hash in u64(1)..=16 { expect counted.counts_of(hash) == Counts {} }
+  for hash in u64(1)..=16 { expect counted.counted_for(hash) == unseen }
 }
 
 // The plain version is a Map that forgets an entry whenever the table does.
@@ -55,10 +55,10 @@ test "a record changes its own entry, and evicts at most one other" (steps: List
   for (key, is_yes) in crowd + steps {
     hash = (u64(key % 2) << 63) | u64(key / 2)
     neighbours = model.filter((other, _) => other >> 63 == hash >> 63)
-    before = model.get(hash) else Counts {}
+    before = model.get(hash) else unseen
     counted.record(hash, is_yes)
 
-    evicted = model.keys().filter(other => counted.counts_of(other) == Counts {})
+    evicted = model.keys().filter(other => counted.counted_for(other) == unseen)
     expect evicted.size == Int(neighbours.size == 16 and not model.has(hash))
     for other in evicted {
       lost = model.swap_remove(other) else panic("it's one of the model's keys")
@@ -66,7 +66,7 @@ test "a record changes its own entry, and evicts at most one other" (steps: List
       expect neighbours.all((_, counts) => counts.uses() >= lost.uses())
     }
 
-    model[hash] = before.after(is_yes)
-    expect model.all((other, counts) => counted.counts_of(other) == counts)
+    model[hash] = before.after(answer(is_yes))
+    expect model.all((other, counts) => counted.counted_for(other) == counts)
   }
 }

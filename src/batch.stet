@@ -1,0 +1,93 @@
+// Playing many rounds in one call. The guesses are those of `play`, but each round's lookup and
+// update are done together, and the reader's state stays in registers from one round to the next.
+part of reader
+
+// The mixer after each round of a stretch, following the one that it began with. Adding up the
+// trust afterward is several times cheaper than doing so in the round.
+const longest_stretch = 128
+type MixerLog = [Mixer; longest_stretch + 1]
+
+// Plays a round for each item of `played`. `move_at` is given its position and the earlier rounds,
+// but not the guess, and may be asked more than once.
+pub fn Reader.play_all(edit self, edit played: [Round], move_at: pure fn(Int, History) -> Side) {
+  if played.is_empty() { return }
+  played[0] = Round { move: move_at(0, @history), guess: @guess }
+  @learn(played[0])
+
+  var log = [@mixer; longest_stretch + 1]
+  for start in 1..played.size by longest_stretch {
+    end = min(start + longest_stretch, played.size)
+    log[0] = @mixer
+    @play_stretch(edit played[start..end], edit log, (at, history) => move_at(start + at, history))
+    @mixer = log[end - start]
+    @trust.add(log[1..=end - start])
+  }
+
+  @seal_guess()
+}
+
+simd fn Reader.play_stretch(
+  edit self,
+  edit played: [Round],
+  edit log: MixerLog,
+  move_at: pure fn(Int, History) -> Side,
+) {
+  require played.size <= longest_stretch
+
+  var next: Size = 0
+  while next < played.size {
+    (at, is_tied) = @play_usual(next, edit played, edit log, move_at)
+    if at == played.size { return }
+    move = move_at(at, @history)
+    var lean = F32(0)
+    if not is_tied {
+      log[at + 1] = log[at]
+      chances = chances_of_heads(@seen.exchange(@history, move), @history)
+      lean = log[at + 1].lean_and_learn(chances, move is :heads)
+    }
+
+    played[at] = Round { move, guess: @choose(lean) }
+    @history = @history.after(played[at])
+    next = at + 1
+  }
+}
+
+// This is the hot loop. It makes no calls, so it stops at a round that needs one, and returns its
+// position. If the evidence was tied, that round has been learned from and only lacks its guess.
+simd fn Reader.play_usual(
+  edit self,
+  from: Size,
+  edit played: [Round],
+  edit log: MixerLog,
+  move_at: pure fn(Int, History) -> Side,
+) -> (Size, Bool) {
+  require from <= played.size <= longest_stretch
+
+  hint.no_inline()
+  var history = @history, weights = log[from], at = from, is_tied = false
+  var long = @seen.find_long(@seen.locate_long(history.heads))
+  while at < played.size {
+    // The next round's slots load while this one is played.
+    move = move_at(at, history)
+    next_long = @seen.locate_long((history.heads <<% 1) | u64(move is :heads))
+
+    found = @seen.gather(history, long)
+    if not @seen.is_usual(found, long) { break }
+    @seen.scatter(history, long, found, move)
+    lean = weights.lean_and_learn(chances_of_heads(found, history), move is :heads)
+    log[at + 1] = weights
+    long = @seen.find_long(next_long)
+    if lean == 0.0 {
+      is_tied = true
+      break
+    }
+
+    round = Round { move, guess: if lean > 0.0 { :heads } else { :tails } }
+    played[at] = round
+    history = history.after(round)
+    at += 1
+  }
+
+  @history = history
+  (at, is_tied)
+}
