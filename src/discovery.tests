@@ -5,7 +5,7 @@ import ./round { Round }
 
 fn findings_for(opponent: Opponent, rounds: Int, seed: Int) -> List<Finding> {
   var current = Game.new(seed, 256)
-  opponent.play(edit current, rounds, seed)
+  current.play_opponent(opponent, rounds, seed)
   find_habits(current.tally)
 }
 

@@ -1,4 +1,5 @@
 // A game in progress: the reader, and the tally of every round that it has played.
+import ./opponents { Opponent, Player }
 import ./reader { Reader }
 import ./round { Round, Side }
 import ./tally { Tally }
@@ -20,4 +21,17 @@ pub fn Game.play(edit self, move: Side) -> Round {
   played = @reader.play(move)
   @tally.add(played)
   played
+}
+
+// Plays a round for each move, and puts it in `played`.
+pub fn Game.play_moves(edit self, moves: [Side], edit played: [Round]) {
+  require played.size == moves.size
+
+  @reader.play_all(edit played, (at, _) => moves[at])
+  @tally.add_all(played)
+}
+
+pub fn Game.play_opponent(edit self, opponent: Opponent, rounds: Int, seed: Int) {
+  var player = Player.new(opponent, seed)
+  player.play(edit @reader, rounds, played => @tally.add_all(played))
 }

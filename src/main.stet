@@ -76,7 +76,7 @@ fn run_league(rounds: Rounds, seed: Int) {
   Console.print("opponent  guessed  ceiling  planted habit")
   for opponent in Opponent.all {
     var current = Game.new(seed)
-    opponent.play(edit current, rounds, seed)
+    current.play_opponent(opponent, rounds, seed)
     guessed = wording.percent(current.tally.caught, rounds).pad_start(7)
     ceiling = "{opponent.ceiling.to_fixed(1)}%".pad_start(7)
     Console.print("{opponent.name.pad_end(8)}  {guessed}  {ceiling}  {opponent.planted}")
@@ -86,7 +86,7 @@ fn run_league(rounds: Rounds, seed: Int) {
 fn run_duel(opponent: Opponent, rounds: Rounds, seed: Int) {
   Console.print("Playing {opponent.name} with seed {seed}. It {opponent.planted}.\n")
   var current = Game.new(seed)
-  opponent.play(edit current, rounds, seed)
+  current.play_opponent(opponent, rounds, seed)
   Console.print(report.describe(current, "it"))
 }
 

@@ -1,8 +1,8 @@
 // Invented players with planted habits. Where its habit doesn't apply, each tosses a fair coin.
 import random
 import ./contexts { History }
-import ./game { Game }
-import ./round { Side }
+import ./reader { Reader }
+import ./round { Round, Side }
 
 // `ceiling` is the percentage of a long game that someone who knew the habit would guess. If a
 // habit has a cue, that counts how often the cue comes up: 5 in 8 rounds for sulky, and 10 in 61
@@ -22,18 +22,83 @@ pub table Opponent | planted: Str                                     | ceiling:
 const rhythm = "HHTHTTTHHTHHHHTTHTHTTTT"
 const mood_rounds = 500
 
-// Plays some more rounds. An opponent is shown the earlier rounds, but not the sealed guess.
-pub fn Opponent.play(self, edit current: Game, rounds: Int, seed: Int) {
+// An opponent that's partway through a game.
+pub type Player { opponent: Opponent, dice: random.Rng, rounds_played: Int = 0 }
+
+pub fn Player.new(opponent: Opponent, seed: Int) -> Player {
   // The reader breaks its ties with stream 0 of the same seed.
-  var dice = random.stream(seed, 1)
-  for _ in 0..rounds {
-    (side, chance) = @urge(current.reader.history, current.tally.rounds)
-    _ = current.play(if dice.chance(chance) { side } else { side.opposite() })
+  Player { opponent, dice: random.stream(seed, 1) }
+}
+
+const batch_size = 4096
+
+// Plays some more rounds, and passes them on a batch at a time. An opponent is shown the earlier
+// rounds, but not the sealed guess.
+pub fn Player.play(edit self, edit against: Reader, rounds: Int, handle: fn([Round])) {
+  var batch = [Round { move: :heads, guess: :heads }; batch_size], left = rounds
+  while left > 0 {
+    edit played = batch[..min(left, batch_size)]
+    if @opponent is :sulky | :shifty {
+      @play_reacting(edit against, edit played)
+    } else {
+      @play_regardless(edit against, edit played)
+    }
+
+    handle(played)
+    @rounds_played += played.size
+    left -= played.size
   }
 }
 
+// An opponent that takes no notice of who won can make all its moves first.
+fn Player.play_regardless(edit self, edit against: Reader, edit played: [Round]) {
+  require played.size <= batch_size
+
+  var moves = [Side.heads; batch_size], history = against.history
+  for at in 0..played.size {
+    (side, chance) = @opponent.urge(history, @rounds_played + at)
+    moves[at] = side_if(side, @dice.float() < chance)
+    history = history.after(Round { move: moves[at], guess: moves[at] })
+  }
+
+  against.play_all(edit played, (at, _) => moves[at])
+}
+
+// The others only look at their last side and their last two results, which make eight situations.
+// So each roll of the dice is turned into a bit for each situation, which is set for heads.
+simd fn Player.play_reacting(edit self, edit against: Reader, edit played: [Round]) {
+  require played.size <= batch_size
+
+  var chances = [0.0; 8], urges_tails: u8 = 0, replies = [u8(0); batch_size]
+  for situation in 0..8 {
+    history = History { heads: u64(situation % 2), wins: u64(situation / 2) }
+    (side, chance) = @opponent.urge(history, @rounds_played)
+    chances[situation] = chance
+    urges_tails |= u8(side is :tails) << situation
+  }
+
+  for at in 0..played.size {
+    roll = @dice.float()
+    var follows: u32 = 0
+    for situation in 0..8 {
+      follows |= if roll < chances[situation] { u32(1) << situation } else { 0 }
+    }
+
+    replies[at] = u8(follows) ^ urges_tails
+  }
+
+  against.play_all(edit played, (at, history) => {
+    situation = Int(2 * (history.wins & 0b11) + (history.heads & 1))
+    side_if(:heads, (replies[at] >> situation) & 1 == 1)
+  })
+}
+
+inline fn side_if(side: Side, is_kept: Bool) -> Side {
+  if (side is :heads) == is_kept { :heads } else { :tails }
+}
+
 // Returns the side that the opponent leans to next, and the chance that it plays that side.
-fn Opponent.urge(self, history: History, rounds_played: Int) -> (Side, F64) {
+inline fn Opponent.urge(self, history: History, rounds_played: Int) -> (Side, F64) {
   stay = history.side(1)
   switch = stay.opposite()
   toss = (Side.heads, 0.5)

@@ -58,6 +58,10 @@ pub fn Tally.add(edit self, round: Round) {
   }
 }
 
+pub fn Tally.add_all(edit self, played: [Round]) {
+  for round in played { @add(round) }
+}
+
 pub fn Tally.figures(self, habit: Habit) -> Figures {
   claim every figure: Figure {
     recount.quoted(result, figure) == recount.of_habit(@game, habit, figure)
