@@ -1,5 +1,7 @@
 // These tests run the real main on a simulated machine.
+import tasks
 import server/scenarios { CommandResult, becomes_true, run_command, start_command }
+import ./plain { PlainReader, any_moves }
 import ./round { Side }
 
 fn with_tool(scene: fn()) { scenarios.run(main, autostart: false, scene) }
@@ -50,6 +52,37 @@ test "anything but a move is refused" with scenarios {
   with_tool(() => {
     expect run_command("play -q", input: each("HH\nT x", "HH\nT é", "\nhhe"))
       == CommandResult { exit_code: 1, stderr: "penny: line 2, column 3: expected H or T\n" }
+  })
+}
+
+test "a long input gets the plain reader's lines, up to a mistake" with scenarios {
+  var plain = PlainReader.new(4, 1 << 16), input = "", lines = ""
+  for at, move in any_moves(4, 4500) {
+    round = plain.play(move)
+    result = if round.is_win() { "win" } else { "lose" }
+    lines.add("round {at + 1}: reader {round.guess.letter}, you {move.letter}, you {result}\n")
+    input.add(if at % 80 == 79 { "{move.letter.lower_ascii()} \r\n" } else { move.letter })
+  }
+
+  with_tool(() => {
+    expect run_command("--seed 4", input: "{input}?H") == CommandResult {
+      exit_code: 1,
+      stdout: lines,
+      stderr: "penny: line 57, column 21: expected H or T\n",
+    }
+  })
+}
+
+test "a mistake's place doesn't depend on how the input arrives" with scenarios {
+  input = "H\n\nT h x"
+  cut = each(1..input.size)
+  with_tool(() => {
+    process = start_command("play -q")
+    process.type_text(input[..cut])
+    _ = tasks.sleep(10ms)
+    process.type_text(input[cut..])
+    expect process.wait_for_exit(1s) == 1
+    expect process.stderr() == "penny: line 3, column 5: expected H or T\n"
   })
 }
 

@@ -2,7 +2,7 @@
 import random
 import ./contexts { History }
 import ./reader { Reader }
-import ./round { Round, Side }
+import ./round { Round, Side, unplayed }
 
 // `ceiling` is the percentage of a long game that someone who knew the habit would guess. If a
 // habit has a cue, that counts how often the cue comes up: 5 in 8 rounds for sulky, and 10 in 61
@@ -35,7 +35,7 @@ const batch_size = 4096
 // Plays some more rounds, and passes them on a batch at a time. An opponent is shown the earlier
 // rounds, but not the sealed guess.
 pub fn Player.play(edit self, edit against: Reader, rounds: Int, handle: fn([Round])) {
-  var batch = [Round { move: :heads, guess: :heads }; batch_size], left = rounds
+  var batch = [unplayed; batch_size], left = rounds
   while left > 0 {
     edit played = batch[..min(left, batch_size)]
     if @opponent is :sulky | :shifty {

@@ -1,4 +1,5 @@
 import ./plain { PlainReader, TableSize, any_moves }
+import ./round { unplayed }
 
 // Plays a string of H and T over and over, and returns how many of the last 50 moves were guessed.
 fn late_hits(edit reader: Reader, tune: Str, rounds: Int) -> Int {
@@ -100,8 +101,6 @@ test "every guess is the plain reader's" (seed: Int, size: TableSize) {
   for move in any_moves(seed, 600) { expect reader.play(move) == plain.play(move) }
   expect reader.trust.totals[..] == plain.trust
 }
-
-const unplayed = Round { move: :heads, guess: :heads }
 
 // The player turns some moves over after a win, so that a wrong guess would also change the game.
 test "batches of any size get the plain reader's guesses" (
