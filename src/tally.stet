@@ -58,8 +58,22 @@ pub fn Tally.add(edit self, round: Round) {
   }
 }
 
-pub fn Tally.add_all(edit self, played: [Round]) {
-  for round in played { @add(round) }
+// Does what `add` does for each round.
+pub simd fn Tally.add_all(edit self, played: [Round]) {
+  tested claim @game == old @game + played
+
+  var recent = @recent, caught = 0
+  for round in played {
+    caught += Int(not round.is_win())
+    recent = window.push(recent, round)
+    @counts[recent] += 1
+  }
+
+  @game = proof_only(@game + played)
+  @rounds += played.size
+  @caught += caught
+  @recent = recent
+  @echoes.add_all(played)
 }
 
 pub fn Tally.figures(self, habit: Habit) -> Figures {

@@ -58,3 +58,29 @@ test "every figure matches a plain recount" (start: List<Round>, more: [Round; 6
   game = start + more
   expect tally_of(game).figures(habit) == plain_figures(habit, game)
 }
+
+test "batches are counted as their rounds would be" (
+  start: List<Round>,
+  stretch: [Round; 37],
+  repeats: u8,
+) {
+  middle = List.filled_by(3 * Int(repeats), i => stretch[i % 37])
+  var batched = Tally.new()
+  for batch in [start, middle, start] { batched.add_all(batch) }
+  expect is_same_tally(batched, tally_of(start + middle + start))
+}
+
+test "a batch of one round over and over overflows no count" {
+  game = game_of("h".repeat(1000))
+  var batched = Tally.new()
+  batched.add_all(game)
+  expect is_same_tally(batched, tally_of(game))
+}
+
+fn is_same_tally(first: Tally, second: Tally) -> Bool {
+  (first.rounds, first.caught, first.recent) == (second.rounds, second.caught, second.recent)
+    and first.counts == second.counts
+    and every lag in 1..=echoes.longest_lag {
+      first.echoes.figures(lag) == second.echoes.figures(lag)
+    }
+}

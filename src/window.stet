@@ -16,7 +16,7 @@ pub fn push(window: Window, round: Round) -> Window {
   claim round_at(result, 0) == round
   claim every ago in 1..length { round_at(result, ago) == round_at(window, ago - 1) }
 
-  longer = 4 * window + 2 * Int(round.move is :tails) + Int(round.guess is :tails)
+  longer = 4 * window + 2 * Int(round.move) + Int(round.guess)
   if longer < count { longer } else { full + longer % full }
 }
 
