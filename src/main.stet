@@ -1,7 +1,9 @@
 // The command line of penny, the penny matching mind reader.
 import cli
+import cores
 import io
 import ./game { Game }
+import ./league
 import ./opponents { Opponent }
 import ./piped
 import ./report
@@ -70,16 +72,17 @@ fn run_piped(is_quiet: Bool, seed: Int) -> u8 {
   0
 }
 
-// Prints each row as its game ends.
+// Prints each row as its heat ends.
 fn run_league(rounds: Rounds, seed: Int) {
   Console.print("{rounds.with_noun("round", "rounds")} each, with seed {seed}.\n")
   Console.print("opponent  guessed  ceiling  planted habit")
-  for opponent in Opponent.all {
-    var current = Game.new(seed)
-    current.play_opponent(opponent, rounds, seed)
-    guessed = wording.percent(current.tally.caught, rounds).pad_start(7)
-    ceiling = "{opponent.ceiling.to_fixed(1)}%".pad_start(7)
-    Console.print("{opponent.name.pad_end(8)}  {guessed}  {ceiling}  {opponent.planted}")
+  for heat in league.heats(cores.count()) {
+    for place, caught in league.play_heat(heat, rounds, seed) {
+      opponent = heat[place]
+      guessed = wording.percent(caught, rounds).pad_start(7)
+      ceiling = "{opponent.ceiling.to_fixed(1)}%".pad_start(7)
+      Console.print("{opponent.name.pad_end(8)}  {guessed}  {ceiling}  {opponent.planted}")
+    }
   }
 }
 
