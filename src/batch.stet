@@ -65,18 +65,18 @@ simd fn Reader.play_usual(
 
   hint.no_inline()
   var history = @history, weights = log[from], at = from, is_tied = false
-  var long = @seen.find_long(@seen.locate_long(history.heads))
+  var addresses = @seen.locate_long(history.heads)
   while at < played.size {
     // The next round's slots load while this one is played.
     move = move_at(at, history)
-    next_long = @seen.locate_long((history.heads <<% 1) | u64(move is :heads))
+    next_addresses = @seen.locate_long((history.heads <<% 1) | u64(move is :heads))
 
+    long = @seen.find_long(addresses)
     found = @seen.gather(history, long)
     if not @seen.is_usual(found, long) { break }
     @seen.scatter(history, long, found, move)
     lean = weights.lean_and_learn(chances_of_heads(found, history), move is :heads)
     log[at + 1] = weights
-    long = @seen.find_long(next_long)
     if lean == 0.0 {
       is_tied = true
       break
@@ -85,6 +85,7 @@ simd fn Reader.play_usual(
     round = Round { move, guess: if lean > 0.0 { :heads } else { :tails } }
     played[at] = round
     history = history.after(round)
+    addresses = next_addresses
     at += 1
   }
 

@@ -1,4 +1,5 @@
 // Invented players with planted habits. Where its habit doesn't apply, each tosses a fair coin.
+import hint
 import random
 import ./contexts { History }
 import ./reader { Reader }
@@ -54,14 +55,21 @@ pub fn Player.play(edit self, edit against: Reader, rounds: Int, handle: fn([Rou
 fn Player.play_regardless(edit self, edit against: Reader, edit played: [Round]) {
   require played.size <= batch_size
 
-  var moves = [Side.heads; batch_size], history = against.history
-  for at in 0..played.size {
-    (side, chance) = @opponent.urge(history, @rounds_played + at)
-    moves[at] = side_if(side, @dice.float() < chance)
-    history = history.after(Round { move: moves[at], guess: moves[at] })
+  var moves = [Side.heads; batch_size]
+  @choose_moves(against.history.heads, edit moves[..played.size])
+  against.play_all(edit played, (at, _) => moves[at])
+}
+
+fn Player.choose_moves(edit self, earlier_heads: u64, edit moves: [Side]) {
+  hint.no_inline()
+  var heads = earlier_heads, dice = @dice
+  for at in 0..moves.size {
+    (side, chance) = @opponent.urge(History { heads }, @rounds_played + at)
+    moves[at] = side_if(side, dice.float() < chance)
+    heads = (heads <<% 1) | u64(moves[at] is :heads)
   }
 
-  against.play_all(edit played, (at, _) => moves[at])
+  @dice = dice
 }
 
 // The others only look at their last side and their last two results, which make eight situations.
@@ -97,6 +105,13 @@ inline fn side_if(side: Side, is_kept: Bool) -> Side {
   if (side is :heads) == is_kept { :heads } else { :tails }
 }
 
+// The gambler's urge, by its last three moves. A branch on them would often be mispredicted.
+const after_three: List<(Side, F64)> = List.filled_by(8, heads => match heads {
+  0b000 => (Side.heads, 0.85)
+  0b111 => (Side.tails, 0.85)
+  else => (Side.heads, 0.5)
+})
+
 // Returns the side that the opponent leans to next, and the chance that it plays that side.
 inline fn Opponent.urge(self, history: History, rounds_played: Int) -> (Side, F64) {
   stay = history.side(1)
@@ -108,11 +123,7 @@ inline fn Opponent.urge(self, history: History, rounds_played: Int) -> (Side, F6
     :restless => (switch, 0.7)
     :sulky => if history.wins & 0b11 == 0 { (switch, 0.9) } else { toss }
     :shifty => (if history.wins & 1 == 1 { stay } else { switch }, 0.8)
-    :gambler => if history.side(2) == stay and history.side(3) == stay {
-      (switch, 0.85)
-    } else {
-      toss
-    }
+    :gambler => after_three[Int(history.heads & 0b111)]
     :moody => (if (rounds_played / mood_rounds) % 2 == 0 { stay } else { switch }, 0.8)
     :echo => (history.side(10), 0.85)
     :drummer => (if rhythm[rounds_played % rhythm.size] == 'H' { :heads } else { :tails }, 0.98)
