@@ -58,18 +58,15 @@ fn run_on_screen(seed: Int) -> u8 {
 }
 
 fn run_piped(is_quiet: Bool, seed: Int) -> u8 {
-  var current = Game.new(seed)
-  piped.play(edit current, is_quiet) catch e {
-    return match e {
-      piped.NotAMove(at) =>
-        io.report(1, "penny: line {at.line}, column {at.column}: expected H or T")
-      io.Error(reason) => io.report(1, "penny: {reason}")
+  match piped.play(seed, is_quiet) {
+    :finished(current) => {
+      if not is_quiet and current.tally.rounds > 0 { Console.print("") }
+      Console.print(report.describe(current, "you"))
+      0
     }
+    :not_a_move(at) => io.report(1, "penny: line {at.line}, column {at.column}: expected H or T")
+    :unreadable(reason) => io.report(1, "penny: {reason}")
   }
-
-  if not is_quiet and current.tally.rounds > 0 { Console.print("") }
-  Console.print(report.describe(current, "you"))
-  0
 }
 
 // Prints each row as its heat ends.

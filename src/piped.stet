@@ -1,24 +1,49 @@
 // Plays moves that come from a file or from another program.
+part printer
+
 import io
-import parallel
 import ./game { Game }
 import ./round { Round, Side, unplayed }
 
 // Both count from 1, and the column is in bytes.
 pub data NotAMove { line: Int, column: Int }
 
-// One batch's lines are printed while the next is played, and about fill a pipe.
-const batch_size = 2048
+pub type Ending = finished(Game) | not_a_move(NotAMove) | unreadable(io.Error)
 
-// Plays each H or T of standard input as it arrives. Whitespace is skipped.
-pub fn play(edit current: Game, is_quiet: Bool) {
-  var line = 1, column = 0, moves = List<Side>(), text = List<u8>()
+const batch_size = 8192
+
+// Plays each H or T of standard input as it arrives. Whitespace is skipped. However it ends, the
+// lines of all the rounds that were played have been printed.
+pub fn play(seed: Int, is_quiet: Bool) -> Ending {
+  with Unprinted = queue.Queue<Batch>.new(most_batches_waiting), Helpers = cores.Crew<Bool>.new(1) {
+    if is_quiet { return play_to_end(seed, true) }
+    cores.with_threads(Helpers, () => play_to_end(seed, false), _ => print_from_queue())
+  }
+}
+
+// This mustn't fail, since that would cancel the printing.
+fn play_to_end(seed: Int, is_quiet: Bool) -> Ending {
+  var current = Game.new(seed)
+  play_input(edit current, is_quiet) catch e {
+    queue.close(unprinted)
+    return match e {
+      NotAMove(at) => :not_a_move(at)
+      io.Error(reason) => :unreadable(reason)
+    }
+  }
+
+  queue.close(unprinted)
+  :finished(current)
+}
+
+fn play_input(edit current: Game, is_quiet: Bool) {
+  var moves = List<Side>(), played = [unplayed; batch_size], printer = Printer {}
+  var line = 1, column = 0
   while io.read_stdin_chunk() is some(chunk) {
     good = chunk[..read_moves(chunk, edit moves)]
-    if is_quiet {
-      play_quietly(edit current, moves)
-    } else {
-      play_aloud(edit current, moves, edit text)
+    for batch in moves.chunks(batch_size) {
+      current.play_moves(batch, edit played[..batch.size])
+      if not is_quiet { printer.print(played[..batch.size]) }
     }
 
     line += good.count(byte => byte == '\n')
@@ -54,50 +79,4 @@ fn read_moves(bytes: [u8], edit moves: List<Side>) -> Size {
 
   moves.truncate(count)
   bytes.size
-}
-
-fn play_quietly(edit current: Game, moves: [Side]) {
-  var played = [unplayed; batch_size]
-  for batch in moves.chunks(batch_size) { current.play_moves(batch, edit played[..batch.size]) }
-}
-
-// Everything is printed by the time that this returns, since the player may be waiting for it.
-fn play_aloud(edit current: Game, moves: [Side], edit text: List<u8>) {
-  var unprinted = List<Round>(), played = List<Round>()
-  for batch in moves.chunks(batch_size) {
-    played.clear()
-    played.grow_to(batch.size, unplayed)
-    printed = current.tally.rounds - unprinted.size
-    if unprinted.is_empty() {
-      current.play_moves(batch, edit played)
-    } else {
-      _ = parallel.both_complete(
-        () => print_rounds(printed, unprinted, edit text),
-        () => current.play_moves(batch, edit played),
-      )
-    }
-
-    swap(edit unprinted, edit played)
-  }
-
-  print_rounds(current.tally.rounds - unprinted.size, unprinted, edit text)
-}
-
-fn print_rounds(rounds_before: Int, played: [Round], edit text: List<u8>) {
-  text.clear()
-  for at, round in played {
-    text.extend("round ")
-    text.extend_number(rounds_before + at + 1, 10)
-    text.extend(line_ends[2 * Int(round.guess) + Int(round.move)])
-  }
-
-  Stdout.write(text)
-}
-
-const line_ends: List<Text> =
-  Side.all.flat_map(guess => Side.all.map(move => line_end(Round { move, guess })))
-
-fn line_end(played: Round) -> Text {
-  result = if played.is_win() { "you win" } else { "you lose" }
-  ": reader {played.guess.letter}, you {played.move.letter}, {result}\n"
 }
