@@ -10,6 +10,8 @@ type MixerLog = [Mixer; longest_stretch + 1]
 // Plays a round for each item of `played`. `move_at` is given its position and the earlier rounds,
 // but not the guess, and may be asked more than once.
 pub fn Reader.play_all(edit self, edit played: [Round], move_at: pure fn(Int, History) -> Side) {
+  claim @seen.slot_count() == old @seen.slot_count()
+
   if played.is_empty() { return }
   played[0] = Round { move: move_at(0, @history), guess: @guess }
   @learn(played[0])

@@ -1,5 +1,7 @@
 // Exact counts of how often the player copied their own move from some rounds before. They show
 // loops and rhythms that are too long for a window.
+part proofs/echoes
+
 import hint
 import ./habit { Figures }
 import ./recount { Figure }
@@ -60,7 +62,7 @@ const longest_run = 255
 // Does what `add` does for each round, but counts a run of them in bytes, so that one vector holds
 // all the lags.
 pub fn Echoes.add_all(edit self, played: [Round]) {
-  tested claim @game == old @game + played
+  claim @game == old @game + played
 
   for start in 0..played.size by longest_run {
     @add_run(played[start..min(start + longest_run, played.size)])
@@ -69,24 +71,57 @@ pub fn Echoes.add_all(edit self, played: [Round]) {
 
 simd fn Echoes.add_run(edit self, run: [Round]) {
   require run.size <= longest_run
-  tested claim @game == old @game + run
+  claim @game == old @game + run
+
+  hint.no_inline()
+  spec whole = @game + run
 
   // The codes of the run's moves with the latest first, and then the earlier ones.
-  hint.no_inline()
   var codes = [u8(0); longest_run + longest_lag], caught_codes = [u8(0); longest_run]
   for ago in 0..run.size {
+    invariant every done in 0..ago {
+      codes[done] == code_back(whole, done) and caught_codes[done] == caught_code_back(whole, done)
+    }
+
     round = run[run.size - 1 - ago]
     codes[ago] = code_of(round.move)
     caught_codes[ago] = if round.is_win() { no_code } else { code_of(round.move) }
   }
 
-  for i in 0..longest_lag { codes[run.size + i] = @earlier[i] }
+  for i in 0..longest_lag {
+    invariant every done in 0..run.size + i { codes[done] == code_back(whole, done) }
+
+    codes[run.size + i] = @earlier[i]
+  }
+
   var followed = [u8(0); longest_lag], caught = [u8(0); longest_lag]
-  for ago in 0..run.size {
-    for i in 0..longest_lag {
-      followed[i] +%= u8(codes[ago + 1 + i] == codes[ago])
-      caught[i] +%= u8(codes[ago + 1 + i] == caught_codes[ago])
+  for ago in reverse 0..run.size {
+    invariant every i in 0..longest_lag {
+      followed[i] <= run.size - ago and caught[i] <= run.size - ago
     }
+
+    invariant every i in 0..longest_lag {
+      @followed[i] + followed[i] == count_until(whole, ago, i + 1, :followed)
+        and @caught[i] + caught[i] == count_until(whole, ago, i + 1, :caught)
+    }
+
+    prove every i in 0..longest_lag { counts_one_more(whole, ago, i + 1) } by {
+      one_more(whole, ago, i + 1)
+    }
+
+    count_matches(edit followed, codes, ago, codes[ago])
+    count_matches(edit caught, codes, ago, caught_codes[ago])
+  }
+
+  prove every i in 0..longest_lag {
+    recount.of_echo(whole, i + 1, :chances) == max(whole.size - i - 1, 0)
+  } by {
+    all_chances(whole, i + 1)
+  }
+
+  prove every i in 0..longest_lag {
+    @followed[i] + followed[i] == recount.of_echo(whole, i + 1, :followed)
+      and @caught[i] + caught[i] == recount.of_echo(whole, i + 1, :caught)
   }
 
   for i in 0..longest_lag {
@@ -99,6 +134,22 @@ simd fn Echoes.add_run(edit self, run: [Round]) {
   @game = proof_only(@game + run)
 }
 
+// Adds 1 for each lag at which the move before this one had the code.
+inline fn count_matches(
+  edit counts: [u8; longest_lag],
+  codes: [u8; longest_run + longest_lag],
+  ago: Int,
+  code: u8,
+) {
+  require 0 <= ago < longest_run
+  claim every i in 0..longest_lag {
+    counts[i] == (old counts)[i] +% u8(codes[ago + 1 + i] == code)
+  }
+
+  for i in 0..longest_lag { counts[i] +%= u8(codes[ago + 1 + i] == code) }
+}
+
+// This matches no move, and no round from before the game.
 const no_code = 3
 
 fn code_of(side: Side) -> u8 {

@@ -26,6 +26,8 @@ pub fn Game.play(edit self, move: Side) -> Round {
 // Plays a round for each move, and puts it in `played`.
 pub fn Game.play_moves(edit self, moves: [Side], edit played: [Round]) {
   require played.size == moves.size
+  claim @tally.game == old @tally.game + played
+  claim never allocates
 
   @reader.play_all(edit played, (at, _) => moves[at])
   @tally.add_all(played)

@@ -75,7 +75,7 @@ simd fn Memory.counts_in_table(self, hash: u64) -> Counts {
 
 // Counts a move as what followed this history, in each context in turn.
 pub simd fn Memory.record(edit self, history: History, move: Side) {
-  tested claim @slot_count() == old @slot_count()
+  claim @slot_count() == old @slot_count()
 
   for i, context in contexts.all {
     is_yes = move == context.yes_side(history)

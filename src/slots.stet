@@ -44,13 +44,29 @@ type Slot {
 // the first entry, newcomers would only evict each other, and the other entries that were used once
 // would stay forever.
 inline fn Slot.rank(self, way: Way, check: u16) -> u16 {
+  claim result / 16 == if @checks[way] == check { 0 } else { @counts[way].uses() + 1 }
+  claim (result ^ check) & 15 == way
+
   worth = if @checks[way] == check { 0 } else { (@counts[way].uses() + 1) << 4 }
   worth | ((u16(way) ^ check) & 15)
 }
 
 inline fn Slot.lowest_rank(self, check: u16) -> u16 {
+  claim every way in 0..entries_per_slot { result <= @rank(way, check) }
+  claim result == @rank(Int((result ^ check) & 15), check)
+
   var lowest = u16.max_value()
-  for way in 0..entries_per_slot { lowest = min(lowest, @rank(way, check)) }
+  for way in 0..entries_per_slot {
+    invariant every earlier in 0..way { lowest <= @rank(earlier, check) }
+    invariant if way == 0 {
+      lowest == u16.max_value()
+    } else {
+      lowest == @rank(Int((lowest ^ check) & 15), check)
+    }
+
+    lowest = min(lowest, @rank(way, check))
+  }
+
   lowest
 }
 
@@ -86,11 +102,11 @@ pub inline fn Table.prefetch(self, address: Address) { @slots.prefetch(address.s
 
 // Returns the address's own entry, or else one of the least used in its slot.
 pub inline fn Table.find(self, address: Address) -> Entry {
-  tested claim result.address == address
-  tested claim result.is_own() == @slots[address.slot].checks.has(address.check)
-  tested claim if result.is_own() { @slots[address.slot].checks[result.way()] == address.check }
+  claim result.address == address
+  claim result.is_own() == @slots[address.slot].checks.has(address.check)
+  claim if result.is_own() { @slots[address.slot].checks[result.way()] == address.check }
 
-  tested claim if not result.is_own() {
+  claim if not result.is_own() {
     every counts in @slots[address.slot].counts {
       @slots[address.slot].counts[result.way()].uses() <= counts.uses()
     }
@@ -104,7 +120,7 @@ pub inline fn Table.find(self, address: Address) -> Entry {
 // Searches two slots at once, one in each half of a vector.
 pub inline fn Table.find_two(self, first: Address, second: Address) -> [Entry; 2] {
   require first.slot < @slots.size, second.slot < @slots.size
-  tested claim result == [@find(first), @find(second)]
+  claim result == [@find(first), @find(second)]
 
   var left = [u16(0); 16], right = [u16(0); 16], lowest = [u16(0); 16], folded = [u16(0); 16]
   for way in 0..16 { left[way] = @slots[first.slot].rank(way, first.check) }
@@ -132,10 +148,11 @@ pub inline fn Table.counts(self, entry: Entry) -> Counts {
 pub inline fn Table.put(edit self, entry: Entry, counts: Counts) {
   require entry.address.slot < @slots.size
   claim @slots.size == old @slots.size
-  tested claim @held_at(entry.address.slot, entry.way()) == (entry.address.check, counts)
+  claim @held_at(entry.address.slot, entry.way()) == (entry.address.check, counts)
+  claim if entry == (old self).find(entry.address) { @counts(@find(entry.address)) == counts }
 
   // Every entry but one is untouched, in this slot and in all the others.
-  tested claim every at in 0..@slots.size {
+  claim every at in 0..@slots.size {
     every way in 0..entries_per_slot {
       (at == entry.address.slot and way == entry.way())
         or @held_at(at, way) == (old self).held_at(at, way)

@@ -60,13 +60,31 @@ pub fn Tally.add(edit self, round: Round) {
 
 // Does what `add` does for each round.
 pub simd fn Tally.add_all(edit self, played: [Round]) {
-  tested claim @game == old @game + played
+  claim @game == old @game + played
 
   var recent = @recent, caught = 0
-  for round in played {
+  for at, round in played {
+    invariant caught == played[..at].count(earlier => earlier.move == earlier.guess)
+    invariant is_end_of(recent, @game + played[..at])
+    invariant every habit: Habit, figure: Figure {
+      total(@counts, habit, figure, window.count)
+        == recount.of_habit(@game + played[..at], habit, figure)
+    }
+
+    spec before = @counts
+    spec so_far = @game + played[..at] + [round]
     caught += Int(not round.is_win())
     recent = window.push(recent, round)
     @counts[recent] += 1
+
+    prove so_far == @game + played[..at + 1]
+    prove is_end_of(recent, so_far)
+    prove every habit: Habit, figure: Figure {
+      total(@counts, habit, figure, window.count) == recount.of_habit(so_far, habit, figure)
+    } by {
+      total_of_one_more(before, recent, habit, figure, window.count)
+      window_is_enough(recent, so_far, habit)
+    }
   }
 
   @game = proof_only(@game + played)
