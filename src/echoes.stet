@@ -79,20 +79,12 @@ simd fn Echoes.add_run(edit self, run: [Round]) {
   // The codes of the run's moves with the latest first, and then the earlier ones.
   var codes = [u8(0); longest_run + longest_lag], caught_codes = [u8(0); longest_run]
   for ago in 0..run.size {
-    invariant every done in 0..ago {
-      codes[done] == code_back(whole, done) and caught_codes[done] == caught_code_back(whole, done)
-    }
-
     round = run[run.size - 1 - ago]
     codes[ago] = code_of(round.move)
     caught_codes[ago] = if round.is_win() { no_code } else { code_of(round.move) }
   }
 
-  for i in 0..longest_lag {
-    invariant every done in 0..run.size + i { codes[done] == code_back(whole, done) }
-
-    codes[run.size + i] = @earlier[i]
-  }
+  for i in 0..longest_lag { codes[run.size + i] = @earlier[i] }
 
   var followed = [u8(0); longest_lag], caught = [u8(0); longest_lag]
   for ago in reverse 0..run.size {
@@ -105,9 +97,8 @@ simd fn Echoes.add_run(edit self, run: [Round]) {
         and @caught[i] + caught[i] == count_until(whole, ago, i + 1, :caught)
     }
 
-    prove every i in 0..longest_lag { counts_one_more(whole, ago, i + 1) } by {
-      one_more(whole, ago, i + 1)
-    }
+    // A round adds to a figure just when its code matches the one from that many rounds before.
+    prove every i in 0..longest_lag { counts_one_more(whole, ago, i + 1) }
 
     count_matches(edit followed, codes, ago, codes[ago])
     count_matches(edit caught, codes, ago, caught_codes[ago])

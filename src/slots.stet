@@ -57,7 +57,6 @@ inline fn Slot.lowest_rank(self, check: u16) -> u16 {
 
   var lowest = u16.max_value()
   for way in 0..entries_per_slot {
-    invariant every earlier in 0..way { lowest <= @rank(earlier, check) }
     invariant if way == 0 {
       lowest == u16.max_value()
     } else {

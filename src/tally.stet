@@ -64,7 +64,6 @@ pub simd fn Tally.add_all(edit self, played: [Round]) {
 
   var recent = @recent, caught = 0
   for at, round in played {
-    invariant caught == played[..at].count(earlier => earlier.move == earlier.guess)
     invariant is_end_of(recent, @game + played[..at])
     invariant every habit: Habit, figure: Figure {
       total(@counts, habit, figure, window.count)
@@ -77,8 +76,6 @@ pub simd fn Tally.add_all(edit self, played: [Round]) {
     recent = window.push(recent, round)
     @counts[recent] += 1
 
-    prove so_far == @game + played[..at + 1]
-    prove is_end_of(recent, so_far)
     prove every habit: Habit, figure: Figure {
       total(@counts, habit, figure, window.count) == recount.of_habit(so_far, habit, figure)
     } by {

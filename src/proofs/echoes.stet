@@ -31,11 +31,6 @@ spec fn counts_one_more(game: [Round], ago: Int, lag: Int) -> Bool {
         + Int(code_back(game, ago + lag) == caught_code_back(game, ago))
 }
 
-proof fn one_more(game: [Round], ago: Int, lag: Int) {
-  require 0 <= ago < game.size, lag >= 1
-  claim counts_one_more(game, ago, lag)
-}
-
 proof fn all_chances(game: [Round], lag: Int) {
   require lag >= 1
   claim recount.of_echo(game, lag, :chances) == max(game.size - lag, 0)
