@@ -96,6 +96,22 @@ test "a program gets each answer before it has to send the next move" with scena
   })
 }
 
+test "answers keep coming in order once a second thread prints them" with scenarios {
+  with_tool(() => {
+    process = start_command("play")
+    var sent = 0
+    for count in [3, 2000, 1, 1700] {
+      process.type_text("h".repeat(count))
+      sent += count
+      expect becomes_true(1s, () => process.stdout().count("\n") == sent)
+    }
+
+    for at, line in process.stdout().lines() { expect line.starts_with("round {at + 1}: ") }
+    process.close_input()
+    expect process.wait_for_exit(1s) == 0
+  })
+}
+
 test "moves that are already waiting in the pipe don't change a guess" (
   start: List<Side>,
   rest: List<Side>,

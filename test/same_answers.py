@@ -5,6 +5,7 @@ import hashlib
 import os
 import random
 import subprocess
+import threading
 
 
 def in_lines(moves):
@@ -25,19 +26,30 @@ def repeater(rounds):
     return b"".join(2 * bytes(b"HT"[dice.random() < 0.5] for _ in range(1000)) for _ in range(rounds // 2000))
 
 
-switches = switcher(2_000_000)
+def run(arguments, moves):
+    """Returns a digest of the output, which can be hundreds of megabytes."""
+    process = subprocess.Popen([os.environ["PROGRAM"], *arguments.split()],
+                               stdin=subprocess.PIPE, stdout=subprocess.PIPE)
+    writer = threading.Thread(target=lambda: (process.stdin.write(moves), process.stdin.close()))
+    writer.start()
+    digest = hashlib.sha256()
+    while piece := process.stdout.read(1 << 16):
+        digest.update(piece)
+    writer.join()
+    assert process.wait() == 0, arguments
+    return digest.hexdigest()[:16]
+
+
+switches = switcher(10_000_000)
 games = [
     ("bots --rounds 3000000 --seed 1", b"", "a4d1032d66b6dda1"),
     ("bots sulky --rounds 5000000 --seed 1", b"", "6dd11c15d14178a6"),
     ("bots shifty --rounds 1000001 --seed 2", b"", "bbed90969b43bfd7"),
     ("bots echo --rounds 6000000 --seed 3", b"", "90b09938e046d05f"),
     ("bots moody --rounds 700000 --seed 4", b"", "0f339da73223a133"),
-    ("play --quiet --seed 1", switches, "7c8c61316b67b488"),
-    ("play --seed 1", switches, "4b90b848617a2138"),
+    ("play --quiet --seed 1", switches, "7ce59973c21c9837"),
+    ("play --seed 1", switches, "6a431badc874a944"),
     ("play --seed 5", repeater(2_000_000), "4a0208b71c7b7183"),
 ]
 for arguments, moves, expected in games:
-    output = subprocess.run([os.environ["PROGRAM"], *arguments.split()], input=moves,
-                            stdout=subprocess.PIPE, check=True).stdout
-    digest = hashlib.sha256(output).hexdigest()[:16]
-    assert digest == expected, f"{arguments} gave {digest}, and ended with:\n{output[-1000:].decode()}"
+    assert run(arguments, moves) == expected, f"the output of {arguments} has changed"
