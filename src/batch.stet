@@ -28,7 +28,8 @@ pub fn Reader.play_all(edit self, edit played: [Round], move_at: pure fn(Int, Hi
   @seal_guess()
 }
 
-simd fn Reader.play_stretch(
+// This isn't `simd`, which keeps what it calls from being inlined around the hot loop.
+fn Reader.play_stretch(
   edit self,
   edit played: [Round],
   edit log: MixerLog,
@@ -41,17 +42,18 @@ simd fn Reader.play_stretch(
     (at, is_tied) = @play_usual(next, edit played, edit log, move_at)
     if at == played.size { return }
     move = move_at(at, @history)
-    var lean = F32(0)
-    if not is_tied {
-      log[at + 1] = log[at]
-      chances = chances_of_heads(@seen.exchange(@history, move), @history)
-      lean = log[at + 1].lean_and_learn(chances, move is :heads)
-    }
-
+    if not is_tied { log[at + 1] = log[at] }
+    lean = if is_tied { F32(0) } else { @learn_unusual(edit log[at + 1], move) }
     played[at] = Round { move, guess: @choose(lean) }
     @history = @history.after(played[at])
     next = at + 1
   }
+}
+
+// Learns from a move in any round, and returns the lean from before it.
+simd fn Reader.learn_unusual(edit self, edit weights: Mixer, move: Side) -> F32 {
+  chances = chances_of_heads(@seen.exchange(@history, move), @history)
+  weights.lean_and_learn(chances, move is :heads)
 }
 
 // This is the hot loop. It makes no calls, so it stops at a round that needs one, and returns its
@@ -65,7 +67,6 @@ simd fn Reader.play_usual(
 ) -> (Size, Bool) {
   require from <= played.size <= longest_stretch
 
-  hint.no_inline()
   var history = @history, weights = log[from], at = from, is_tied = false
   var addresses = @seen.locate_long(history.heads)
   while at < played.size {

@@ -2,7 +2,6 @@
 // loops and rhythms that are too long for a window.
 part proofs/echoes
 
-import hint
 import ./habit { Figures }
 import ./recount { Figure }
 import ./round { Round, Side }
@@ -73,7 +72,6 @@ simd fn Echoes.add_run(edit self, run: [Round]) {
   require run.size <= longest_run
   claim @game == old @game + run
 
-  hint.no_inline()
   spec whole = @game + run
 
   // The codes of the run's moves with the latest first, and then the earlier ones.

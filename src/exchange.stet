@@ -123,7 +123,6 @@ pub inline fn Memory.scatter(
 // Does `counts` and then `record`, in any round. Nearly all rounds that aren't usual just have one
 // or two short histories that are too new to be in their cells, so this is quick for those.
 pub simd fn Memory.exchange(edit self, history: History, move: Side) -> Lookup {
-  hint.no_inline()
   long = @find_long(@locate_long(history.heads))
   var found = @gather(history, long)
   missing = missing_contexts(found)
@@ -172,7 +171,6 @@ inline fn missing_contexts(found: Lookup) -> u32 {
 }
 
 fn Memory.exchange_in_turn(edit self, history: History, move: Side) -> Lookup {
-  hint.no_inline()
   found = @counts(history)
   @record(history, move)
   found

@@ -9,7 +9,6 @@
 // counts that are lent, the slot's counts are recalled first.
 part exchange
 
-import hint
 import ./contexts { Context, History, lanes, rows }
 import ./round { Side }
 import ./slots { Address, Counts, Entry, Table, answer, unseen }
@@ -54,7 +53,7 @@ pub fn Memory.new(slot_count: Size) -> Memory {
 
 pub spec fn Memory.slot_count(self) -> Int { @table.slot_count() }
 
-pub simd fn Memory.counts(self, history: History) -> Lookup {
+pub fn Memory.counts(self, history: History) -> Lookup {
   var found = [[unseen; lanes]; rows]
   for i, context in contexts.all {
     edit counts = found[i / lanes][i % lanes]
@@ -66,7 +65,6 @@ pub simd fn Memory.counts(self, history: History) -> Lookup {
 }
 
 simd fn Memory.counts_in_table(self, hash: u64) -> Counts {
-  hint.no_inline()
   address = @table.address(hash)
   entry = @table.find(address)
   held = @table.counts(entry)
@@ -74,7 +72,7 @@ simd fn Memory.counts_in_table(self, hash: u64) -> Counts {
 }
 
 // Counts a move as what followed this history, in each context in turn.
-pub simd fn Memory.record(edit self, history: History, move: Side) {
+pub fn Memory.record(edit self, history: History, move: Side) {
   claim @slot_count() == old @slot_count()
 
   for i, context in contexts.all {
@@ -89,7 +87,6 @@ pub simd fn Memory.record(edit self, history: History, move: Side) {
 }
 
 simd fn Memory.record_in_table(edit self, hash: u64, is_yes: Bool, cell: Int?) {
-  hint.no_inline()
   address = @table.address(hash)
   var entry = @table.find(address)
   if @may_need_recall(entry) {
@@ -119,7 +116,6 @@ inline fn Memory.is_lent(self, entry: Entry) -> Bool {
 
 // Moves all of a slot's counts back into it. Each is lent again when its history next comes up.
 simd fn Memory.recall(edit self, slot: Size) {
-  hint.no_inline()
   while @loans[slot] != 0 {
     (check, receipt) = @table.held_at(slot, @loans[slot].trailing_zeros())
     address = Address { slot, check }
@@ -138,7 +134,6 @@ fn receipt_for(cell: Int) -> Counts { Counts(u16(receipt_mark + cell % receipt_m
 
 // Returns the cell that an entry's counts are lent to.
 fn Memory.borrower(self, address: Address, receipt: Counts) -> Int {
-  hint.no_inline()
   for cell in Int(u16(receipt)) - receipt_mark..cell_count by receipt_mark {
     if @cells[cell] != unseen and @table.address(hash_of_cell(cell)) == address { return cell }
   }

@@ -2,7 +2,6 @@
 //
 // This is Bayes' rule with a fixed share: each round multiplies a context's weight by the chance
 // that it gave the real move, so the weights follow the evidence with no learning rate to tune.
-import hint
 import ./contexts { lanes, rows }
 
 // Each context's chance that the next move is heads.
@@ -91,7 +90,6 @@ pub fn Trust.new() -> Trust { Trust {} }
 
 // Takes the mixer as it was after each of some rounds.
 pub simd fn Trust.add(edit self, mixers: [Mixer]) {
-  hint.no_inline()
   var sums = @totals
   for mixer in mixers {
     for row in 0..rows {

@@ -1,5 +1,4 @@
 // Invented players with planted habits. Where its habit doesn't apply, each tosses a fair coin.
-import hint
 import random
 import ./contexts { History }
 import ./reader { Reader }
@@ -61,7 +60,6 @@ fn Player.play_regardless(edit self, edit against: Reader, edit played: [Round])
 }
 
 fn Player.choose_moves(edit self, earlier_heads: u64, edit moves: [Side]) {
-  hint.no_inline()
   var heads = earlier_heads, dice = @dice
   for at in 0..moves.size {
     (side, chance) = @opponent.urge(History { heads }, @rounds_played + at)

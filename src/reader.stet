@@ -2,7 +2,6 @@
 // when the move that it's about arrives.
 part batch
 
-import hint
 import random
 import ./contexts { Context, History, lanes, rows }
 import ./memory { Lookup, Memory }
@@ -61,14 +60,14 @@ pub fn Reader.most_trusted(self) -> Context? {
   contexts.all[best]
 }
 
-simd fn Reader.learn(edit self, round: Round) {
+fn Reader.learn(edit self, round: Round) {
   @mixer.learn(@chances, round.move is :heads)
   @trust.add([@mixer])
   @seen.record(@history, round.move)
   @history = @history.after(round)
 }
 
-simd fn Reader.seal_guess(edit self) {
+fn Reader.seal_guess(edit self) {
   @chances = chances_of_heads(@seen.counts(@history), @history)
   @guess = @choose(@mixer.lean(@chances))
 }

@@ -59,7 +59,7 @@ pub fn Tally.add(edit self, round: Round) {
 }
 
 // Does what `add` does for each round.
-pub simd fn Tally.add_all(edit self, played: [Round]) {
+pub fn Tally.add_all(edit self, played: [Round]) {
   claim @game == old @game + played
 
   var recent = @recent, caught = 0
