@@ -58,6 +58,12 @@ pub fn Memory.counts(self, history: History) -> Lookup {
   for i, context in contexts.all {
     edit counts = found[i / lanes][i % lanes]
     if has_cells(context) { counts = @cells[cell_of(i, history)] }
+    if counts == unseen { @table.prefetch(@table.address(context.hash(history))) }
+  }
+
+  // The slots have been loading side by side.
+  for i, context in contexts.all {
+    edit counts = found[i / lanes][i % lanes]
     if counts == unseen { counts = @counts_in_table(context.hash(history)) }
   }
 
