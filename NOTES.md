@@ -3,6 +3,9 @@
 ## Open questions
 - SPEC.md doesn't say who wins a round. Here the reader wins when its guess matches, so "a loss" in
   the report always means a round in which the player was guessed.
+- SPEC.md says that the counts live in the table. For speed, those of short histories are held in a
+  write-back cache in front of it. The table still has every entry, and decides each collision and
+  eviction, so no guess differs. I took that to be within the spec, whose slot layout is open.
 
 ## Rules that must always hold
 1. The reader doesn't cheat: its guess is fixed before I choose, and my choice can't change it.
@@ -29,3 +32,5 @@
 - The screen is used only if both input and output are terminals. Otherwise moves are the letters H
   and T in either case, and whitespace is skipped. Any other byte ends the run with its line and
   column, exit code 1 and no report. A bad command line exits with 2.
+- The league prints its rows in order, a few at a time, as each group of games ends. Its results
+  don't depend on the number of cores.

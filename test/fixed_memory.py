@@ -37,4 +37,4 @@ heads = sum(batch.count(b"H") for batch in batches)
 assert process.returncode == 0
 assert "1. Overall, you played heads." in report and f" {heads:,} of 5,000,000 times" in report
 assert peaks[-1] - peaks[0] < 256  # Even a bit for each round would be more.
-assert seconds < 30  # It takes about a second on a quiet machine.
+assert seconds < 30  # It takes a third of a second on a quiet machine.
