@@ -1,3 +1,5 @@
+import bytes
+
 fn Table.counted_for(self, hash: u64) -> Counts { @counts(@find(@address(hash))) }
 
 fn Table.record(edit self, hash: u64, is_yes: Bool) {
@@ -7,6 +9,16 @@ fn Table.record(edit self, hash: u64, is_yes: Bool) {
 
 fn record_times(edit counted: Table, hash: u64, is_yes: Bool, times: Int) {
   for _ in 0..times { counted.record(hash, is_yes) }
+}
+
+fn table_bytes(slot_count: Size) -> Int {
+  bytes.memory_size(Table.new(slot_count)) else panic("a table can be measured")
+}
+
+// A measure has a fixed overhead, so this compares two. test/cache_lines.py checks where slots
+// start.
+test "a slot is the size of a cache line" {
+  expect table_bytes(2048) - table_bytes(1024) == 1024 * 64
 }
 
 test "hashes that share a slot are counted apart" {
