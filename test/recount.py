@@ -5,10 +5,8 @@ import os
 import random
 import re
 import subprocess
-from fractions import Fraction
 
-NUMBERS = {"two": 2, "three": 3, "four": 4, "five": 5}
-SINGULAR = {"wins": "a win", "losses": "a loss", "switches": "a switch"}
+from reports import check
 
 
 def play(player, rounds, seed):
@@ -28,60 +26,6 @@ def play(player, rounds, seed):
     report = process.stdout.read()
     assert process.wait() == 0
     return moves, wins, report
-
-
-def cue_phrases(cue):
-    """Splits a cue into a phrase for each round."""
-    if running := re.fullmatch(r"the same side (\w+) times running", cue):
-        return ["a repeat"] * (NUMBERS[running[1]] - 1)
-    if row := re.fullmatch(r"(\w+) (\w+) in a row", cue):
-        return [SINGULAR.get(row[2], row[2])] * NUMBERS[row[1]]
-    return re.split(", | and then ", cue)
-
-
-def fits(phrase, moves, wins, at):
-    return at >= 0 and all({
-        "a": True, "with": True,
-        "heads": moves[at] == "H", "tails": moves[at] == "T",
-        "win": wins[at], "winning": wins[at], "loss": not wins[at], "losing": not wins[at],
-        "repeat": at > 0 and moves[at] == moves[at - 1],
-        "switch": at > 0 and moves[at] != moves[at - 1],
-    }[word] for word in phrase.split())
-
-
-def recount(cue, action, moves, wins):
-    """Returns the rounds in which the habit applied, and those in which it was followed."""
-    phrases = cue_phrases(cue) if cue else []
-    if echo := re.fullmatch(r"played the same side as (\d+) rounds before", action):
-        first, follows = int(echo[1]), lambda at: moves[at] == moves[at - first]
-    else:
-        first, follows = {
-            "played heads": (0, lambda at: moves[at] == "H"),
-            "played tails": (0, lambda at: moves[at] == "T"),
-            "kept the same side": (1, lambda at: moves[at] == moves[at - 1]),
-            "switched sides": (1, lambda at: moves[at] != moves[at - 1]),
-        }[action]
-    chances = [at for at in range(first, len(moves))
-               if all(fits(phrase, moves, wins, at - len(phrases) + i) for i, phrase in enumerate(phrases))]
-    return chances, [at for at in chances if follows(at)]
-
-
-def share(part, whole, noun):
-    places = 0 if whole < 1000 else 1
-    rounded = int(Fraction(100 * 10**places * part, whole) + Fraction(1, 2)) / 10**places
-    return f"{part:,} of {whole:,} {noun}s ({rounded:.{places}f}%)"
-
-
-def check(moves, wins, report):
-    """Returns the sentences that it checked."""
-    assert f"The reader guessed {share(wins.count(False), len(wins), 'round')}." in report, report
-    habits = re.findall(r"^\d\. (?:Overall|After (.*)), you (.*)\.\n +\S+ (.*)\n +(.*)$", report, re.M)
-    assert len(habits) == report.count("coming"), report
-    for cue, action, quoted, caught in habits:
-        chances, followed = recount(cue, action, moves, wins)
-        assert quoted == share(len(followed), len(chances), "time"), report
-        assert caught == f"The reader saw {sum(not wins[at] for at in followed):,} of those coming.", report
-    return [habit[:2] for habit in habits]
 
 
 def quirky_player(seed):
