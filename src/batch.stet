@@ -10,6 +10,11 @@ type MixerLog = [Mixer; longest_stretch + 1]
 // Plays a round for each item of `played`. `move_at` is given its position and the earlier rounds,
 // but not the guess, and may be asked more than once.
 pub fn Reader.play_all(edit self, edit played: [Round], move_at: pure fn(Int, History) -> Side) {
+  claim every at, round in played {
+    any history: History { round.move == move_at(at, history) }
+  }
+
+  claim @game == old @game + played
   claim @seen.slot_count() == old @seen.slot_count()
 
   if played.is_empty() { return }
@@ -18,6 +23,11 @@ pub fn Reader.play_all(edit self, edit played: [Round], move_at: pure fn(Int, Hi
 
   var log = [@mixer; longest_stretch + 1]
   for start in 1..played.size by longest_stretch {
+    invariant @game == old @game + played[..min(start, played.size)]
+    invariant every at in 0..min(start, played.size) {
+      any history: History { played[at].move == move_at(at, history) }
+    }
+
     end = min(start + longest_stretch, played.size)
     log[0] = @mixer
     @play_stretch(edit played[start..end], edit log, (at, history) => move_at(start + at, history))
@@ -36,9 +46,19 @@ fn Reader.play_stretch(
   move_at: pure fn(Int, History) -> Side,
 ) {
   require played.size <= longest_stretch
+  claim every at, round in played {
+    any history: History { round.move == move_at(at, history) }
+  }
+
+  claim @game == old @game + played
 
   var next: Size = 0
   while next < played.size {
+    invariant next <= played.size and @game == old @game + played[..next]
+    invariant every i in 0..next {
+      any history: History { played[i].move == move_at(i, history) }
+    }
+
     (at, is_tied) = @play_usual(next, edit played, edit log, move_at)
     if at == played.size { return }
     move = move_at(at, @history)
@@ -46,6 +66,7 @@ fn Reader.play_stretch(
     lean = if is_tied { F32(0) } else { @learn_unusual(edit log[at + 1], move) }
     played[at] = Round { move, guess: @choose(lean) }
     @history = @history.after(played[at])
+    @game = proof_only(@game + [played[at]])
     next = at + 1
   }
 }
@@ -66,10 +87,23 @@ simd fn Reader.play_usual(
   move_at: pure fn(Int, History) -> Side,
 ) -> (Size, Bool) {
   require from <= played.size <= longest_stretch
+  claim from <= result.0 <= played.size
+  claim every i in 0..from { played[i] == (old played)[i] }
+  claim every i in from..result.0 {
+    any history: History { played[i].move == move_at(i, history) }
+  }
+
+  claim @game == old @game + played[from..result.0]
 
   var history = @history, weights = log[from], at = from, is_tied = false
   var addresses = @seen.locate_long(history.heads)
   while at < played.size {
+    invariant from <= at <= played.size and @game == old @game + played[from..at]
+    invariant every i in 0..from { played[i] == (old played)[i] }
+    invariant every i in from..at {
+      any earlier: History { played[i].move == move_at(i, earlier) }
+    }
+
     // The next round's slots load while this one is played.
     move = move_at(at, history)
     next_addresses = @seen.locate_long((history.heads <<% 1) | u64(move is :heads))
@@ -88,6 +122,7 @@ simd fn Reader.play_usual(
     round = Round { move, guess: if lean > 0.0 { :heads } else { :tails } }
     played[at] = round
     history = history.after(round)
+    @game = proof_only(@game + [round])
     addresses = next_addresses
     at += 1
   }

@@ -26,6 +26,7 @@ pub fn Game.play(edit self, move: Side) -> Round {
 // Plays a round for each move, and puts it in `played`.
 pub fn Game.play_moves(edit self, moves: [Side], edit played: [Round]) {
   require played.size == moves.size
+  claim every at, move in moves { played[at].move == move }
   claim @tally.game == old @tally.game + played
   claim never allocates
 

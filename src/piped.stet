@@ -60,12 +60,30 @@ const meanings: List<Meaning> = List.filled_by(256, i => match Side.from_letter(
   none => if u8(i).is_space() { :blank } else { :invalid }
 })
 
+spec fn is_allowed(byte: u8) -> Bool { byte is 'h' | 'H' | 't' | 'T' or byte.is_space() }
+
+spec fn moves_in(bytes: [u8]) -> [Side] {
+  last = bytes.last() else return []
+  earlier = moves_in(bytes[..bytes.size - 1])
+  match last {
+    'h' | 'H' => earlier + [Side.heads]
+    't' | 'T' => earlier + [Side.tails]
+    else => earlier
+  }
+}
+
 // Sets `moves` to those before the first byte that's neither a move nor whitespace, and returns
 // that byte's position, or the size if there's none.
 fn read_moves(bytes: [u8], edit moves: List<Side>) -> Size {
+  claim result <= bytes.size and moves == moves_in(bytes[..result])
+  claim every at in 0..result { is_allowed(bytes[at]) }
+  claim result == bytes.size or not is_allowed(bytes[result])
+
   moves.grow_to(bytes.size, :heads)
   var count: Size = 0
   for at, byte in bytes {
+    invariant count <= at and moves.size >= bytes.size and moves[..count] == moves_in(bytes[..at])
+
     meaning = meanings[Int(byte)]
     if meaning is :invalid {
       moves.truncate(count)

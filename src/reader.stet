@@ -20,11 +20,14 @@ pub type Reader {
   // What the guess was made from, which is kept to learn from once the move is known.
   chances: Chances,
   tie_breaker: random.Rng,
+  // Every round so far. Only claims can read it, and it takes no memory.
+  pub readonly game: ProofOnly<List<Round>> = proof_only([]),
 }
 
 // The seed only matters when the evidence is even, as it is in the first round.
 pub fn Reader.new(seed: Int, slot_count: Size = usual_slot_count) -> Reader {
   require slot_count > 0
+  claim result.game.is_empty()
 
   var reader = Reader {
     guess: :heads,
@@ -43,6 +46,7 @@ pub fn Reader.new(seed: Int, slot_count: Size = usual_slot_count) -> Reader {
 // Reveals the sealed guess beside the move, learns from the move, and seals the next guess.
 pub fn Reader.play(edit self, move: Side) -> Round {
   claim result == Round { move, guess: old @guess }
+  claim @game == old @game + [result]
   claim @seen.slot_count() == old @seen.slot_count()
   claim never allocates
 
@@ -65,6 +69,7 @@ fn Reader.learn(edit self, round: Round) {
   @trust.add([@mixer])
   @seen.record(@history, round.move)
   @history = @history.after(round)
+  @game = proof_only(@game + [round])
 }
 
 fn Reader.seal_guess(edit self) {
