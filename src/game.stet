@@ -5,6 +5,7 @@ import ./round { Round, Side }
 import ./tally { Tally }
 
 pub type Game { pub readonly reader: Reader, pub readonly tally: Tally }
+  claim @tally.game == @reader.game
 
 pub fn Game.new(seed: Int, slot_count: Size = reader.usual_slot_count) -> Game {
   require slot_count > 0
@@ -35,6 +36,8 @@ pub fn Game.play_moves(edit self, moves: [Side], edit played: [Round]) {
 }
 
 pub fn Game.play_opponent(edit self, opponent: Opponent, rounds: Int, seed: Int) {
+  claim @tally.rounds == old @tally.rounds + max(rounds, 0)
+
   var player = Player.new(opponent, seed)
   player.play(edit @reader, rounds, played => @tally.add_all(played))
 }
