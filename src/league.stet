@@ -3,6 +3,7 @@
 import parallel
 import ./opponents { Opponent, Player }
 import ./reader { Reader }
+import ./round { Round }
 
 // Splits the opponents, in order, into heats that are played one after another. Each game of a heat
 // needs its own table, so there are as many heats as there can be with a game for every core.
@@ -18,48 +19,58 @@ pub fn heats(core_count: Int) -> List<List<Opponent>> {
 // is idle while the last game is played.
 pub const usual_turn = 1 << 17
 
-type Match { place: Size, player: Player, reader: Reader, rounds_left: Int, caught: Int = 0 }
-type Heat { waiting: Deque<Match>, scores: List<Int> }
+// How many rounds of a game the reader guessed.
+pub type Score {
+  pub readonly rounds: Int = 0,
+  pub readonly caught: Int = 0,
+  game: ProofOnly<List<Round>> = proof_only([]),
+}
+  claim @rounds == @game.size and @caught == @game.count(round => round.move == round.guess)
 
-// Returns how many rounds the reader guessed against each opponent.
+type Match { place: Size, player: Player, reader: Reader, score: Score = Score {} }
+  claim @score.game == @reader.game
+
+type Heat { waiting: Deque<Match>, scores: List<Score> }
+
+// Returns the reader's score against each opponent.
 pub fn play_heat(
   opponents: [Opponent],
   rounds: Int,
   seed: Int,
   turn: Int = usual_turn,
-) -> List<Int> {
+) -> List<Score> {
   require opponents.size > 0, rounds >= 0, turn > 0
 
   var waiting = Deque<Match>()
   for place, opponent in opponents {
-    waiting.push_back(Match {
-      place,
-      player: Player.new(opponent, seed),
-      reader: Reader.new(seed),
-      rounds_left: rounds,
-    })
+    waiting.push_back(Match { place, player: Player.new(opponent, seed), reader: Reader.new(seed) })
   }
 
   parallel.work_through(
-    Heat { waiting, scores: List.filled(opponents.size, 0) },
+    Heat { waiting, scores: List.filled(opponents.size, Score {}) },
     at_once: opponents.size,
     next: (edit heat) => heat.waiting.pop_front(),
-    run: (take game) => after_turn(game, turn),
+    run: (take game) => after_turn(game, min(turn, rounds - game.score.rounds)),
     finish: (edit heat, take game) => {
-      heat.scores[game.place] = game.caught
-      if game.rounds_left > 0 { heat.waiting.push_back(game) }
+      heat.scores[game.place] = game.score
+      if game.score.rounds < rounds { heat.waiting.push_back(game) }
     },
   ).scores
 }
 
-fn after_turn(take game: Match, turn: Int) -> Match {
-  rounds = min(turn, game.rounds_left)
-  var caught = 0
-  game.player.play(edit game.reader, rounds, played => {
-    caught += played.count(round => not round.is_win())
-  })
+fn after_turn(take game: Match, rounds: Int) -> Match {
+  claim result.score.rounds == (old game).score.rounds + max(rounds, 0)
 
-  game.caught += caught
-  game.rounds_left -= rounds
+  var score = game.score
+  game.player.play(edit game.reader, rounds, played => score.add(played))
+  game.score = score
   game
+}
+
+fn Score.add(edit self, played: [Round]) {
+  claim @game == old @game + played
+
+  @rounds += played.size
+  @caught += played.count(round => not round.is_win())
+  @game = proof_only(@game + played)
 }

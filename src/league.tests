@@ -10,8 +10,9 @@ test "games that take turns get the scores that they'd get alone" {
   alone = Opponent.all.map(opponent => {
     var current = Game.new(7)
     current.play_opponent(opponent, 500, 7)
-    current.tally.caught
+    (current.tally.caught, 500)
   })
 
-  expect play_heat(Opponent.all, 500, 7, turn: each(70, 500, usual_turn)) == alone
+  scores = play_heat(Opponent.all, 500, 7, turn: each(70, 500, usual_turn))
+  expect scores.map(score => (score.caught, score.rounds)) == alone
 }

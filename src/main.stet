@@ -74,9 +74,9 @@ fn run_league(rounds: Rounds, seed: Int) {
   Console.print("{rounds.with_noun("round", "rounds")} each, with seed {seed}.\n")
   Console.print("opponent  guessed  ceiling  planted habit")
   for heat in league.heats(cores.count()) {
-    for place, caught in league.play_heat(heat, rounds, seed) {
+    for place, score in league.play_heat(heat, rounds, seed) {
       opponent = heat[place]
-      guessed = wording.percent(caught, rounds).pad_start(7)
+      guessed = wording.percent(score.caught, score.rounds).pad_start(7)
       ceiling = "{opponent.ceiling.to_fixed(1)}%".pad_start(7)
       Console.print("{opponent.name.pad_end(8)}  {guessed}  {ceiling}  {opponent.planted}")
     }

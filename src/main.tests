@@ -16,6 +16,18 @@ test "bots lists every opponent, and a seed repeats the run" with scenarios {
   })
 }
 
+test "each row of the league has the score that its opponent gets alone" with scenarios {
+  with_tool(() => {
+    rows = run_command("bots -n 100 --seed 2").stdout
+    for opponent in Opponent.all {
+      words = rows.lines()[3 + Int(opponent)].words().list()
+      expect words[0] == opponent.name
+      expect run_command("bots {opponent.name} -n 100 --seed 2").stdout
+        .contains(" of 100 rounds ({words[1]}).")
+    }
+  })
+}
+
 test "one opponent gets a report" with scenarios {
   with_tool(() => {
     expect run_command("bots sulky -n 300 --seed 1").stdout
