@@ -25,12 +25,16 @@ const smallest_effect = 0.02
 pub type Pattern = cued(Habit) | echo(Lag)
 pub data Finding { pattern: Pattern, figures: Figures, could_be_luck: Bool }
 
+pub spec fn Pattern.recount(self, game: [Round], figure: Figure) -> Int {
+  match self {
+    :cued(cued) => recount.of_habit(game, cued, figure)
+    :echo(lag) => recount.of_echo(game, lag, figure)
+  }
+}
+
 spec fn Finding.is_true_of(self, game: [Round]) -> Bool {
   every figure: Figure {
-    recount.quoted(@figures, figure) == match @pattern {
-      :cued(cued) => recount.of_habit(game, cued, figure)
-      :echo(lag) => recount.of_echo(game, lag, figure)
-    }
+    recount.quoted(@figures, figure) == @pattern.recount(game, figure)
   }
 }
 

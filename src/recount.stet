@@ -78,3 +78,31 @@ pub spec fn happened(mark: Mark, round: Round?, previous: Round?) -> Bool {
     :switched_and_lost => switched and not won
   }
 }
+
+// As in "17 of 20 rounds (85%)".
+pub spec fn share(part: Int, whole: Int, noun: [u8]) -> [u8] {
+  nouns = if whole == 1 { noun } else { noun + "s" }
+  decimal_with_commas(part)
+    + " of "
+    + decimal_with_commas(whole)
+    + " "
+    + nouns
+    + " ("
+    + percent(part, whole)
+    + ")"
+}
+
+pub spec fn percent(part: Int, whole: Int) -> [u8] {
+  if whole < 1000 { return signed_decimal(nearest(100 * part, whole)) + "%" }
+  tenths = nearest(1000 * part, whole)
+  signed_decimal(tenths / 10) + "." + signed_decimal(tenths % 10) + "%"
+}
+
+// A quotient, rounded half up.
+pub spec fn nearest(dividend: Int, divisor: Int) -> Int {
+  if divisor <= 0 {
+    0
+  } else {
+    dividend / divisor + Int(2 * (dividend % divisor) >= divisor)
+  }
+}

@@ -1,6 +1,8 @@
 // The report at the end of a game.
-import ./discovery { Finding }
+import ./discovery { Finding, Pattern }
 import ./game { Game }
+import ./recount
+import ./round { Round }
 import ./tally { Tally }
 import ./wording
 
@@ -10,9 +12,20 @@ type Verdict = read | escaped | undecided
 
 // Returns the report without a last newline. `player` is a pronoun, such as "you".
 pub fn describe(finished: Game, player: Str) -> Text {
-  counted = finished.tally
-  if counted.rounds == 0 { return "No rounds were played." }
+  claim finished.tally.game.is_empty()
+    or result == (score_lines(finished, player) + habit_lines(finished.tally, player)).join("\n")
 
+  if finished.tally.rounds == 0 { return "No rounds were played." }
+  (score_lines(finished, player) + habit_lines(finished.tally, player)).join("\n")
+}
+
+fn score_lines(finished: Game, player: Str) -> List<Text> {
+  spec played = finished.tally.game
+  spec caught = played.count(round => round.move == round.guess)
+  claim result.size > 0
+    and result[0] == "The reader guessed " + recount.share(caught, played.size, "round") + "."
+
+  counted = finished.tally
   var lines: List<Text> = [
     "The reader guessed {wording.share(counted.caught, counted.rounds, "round")}.",
   ]
@@ -28,21 +41,62 @@ pub fn describe(finished: Game, player: Str) -> Text {
     :undecided => lines.push("A tossed coin might have done the same.")
   }
 
-  lines.push("")
+  lines
+}
+
+// A blank line and a heading, and then four lines for each habit.
+fn habit_lines(counted: Tally, player: Str) -> List<Text> {
+  spec found = discovery.find_habits(counted)
+  claim result.size == 2 + 4 * found.size
+  claim every i, finding in found {
+    result[4 * i + 3] == title(i + 1, finding.pattern, player)
+      and quotes_recount(result[4 * i + 4], result[4 * i + 5], finding.pattern, counted.game)
+  }
+
   findings = discovery.find_habits(counted)
-  lines.push(heading(findings))
+  var lines: List<Text> = ["", heading(findings)]
   for i, finding in findings {
-    lines.push("")
-    sentence = match finding.pattern {
-      :cued(habit) => wording.sentence(habit, player)
-      :echo(lag) => wording.echo_sentence(lag, player)
+    invariant lines.size == 2 + 4 * i
+    invariant every k in 0..i {
+      lines[4 * k + 3] == title(k + 1, findings[k].pattern, player)
+        and quotes_recount(lines[4 * k + 4], lines[4 * k + 5], findings[k].pattern, counted.game)
     }
 
-    lines.push("{i + 1}. {sentence}")
+    lines.push("")
+    lines.push(title(i + 1, finding.pattern, player))
     lines.append(figure_lines(finding))
   }
 
-  lines.join("\n")
+  lines
+}
+
+// Whether the two lines under a habit give the figures that a recount of the game does.
+spec fn quotes_recount(first: [u8], second: [u8], pattern: Pattern, played: [Round]) -> Bool {
+  quotes(
+    first,
+    second,
+    pattern.recount(played, :chances),
+    pattern.recount(played, :followed),
+    pattern.recount(played, :caught),
+  )
+}
+
+spec fn quotes(first: [u8], second: [u8], chances: Int, followed: Int, caught: Int) -> Bool {
+  opaque
+  if chances <= 0 or followed < 0 or followed > chances { return false }
+  first
+      == "   "
+        + bar(bar_width * followed / chances)
+        + " "
+        + recount.share(followed, chances, "time")
+    and second == "   The reader saw " + decimal_with_commas(caught) + " of those coming."
+}
+
+fn title(number: Int, pattern: Pattern, player: Str) -> Text {
+  match pattern {
+    :cued(habit) => "{number}. {wording.sentence(habit, player)}"
+    :echo(lag) => "{number}. {wording.echo_sentence(lag, player)}"
+  }
 }
 
 // A score is more than luck if it's over two standard deviations from half.
@@ -67,11 +121,21 @@ fn heading(findings: [Finding]) -> Str {
 }
 
 fn figure_lines(finding: Finding) -> List<Text> {
+  claim result.size == 2
+    and quotes(
+      result[0],
+      result[1],
+      finding.figures.chances,
+      finding.figures.followed,
+      finding.figures.caught,
+    )
+
   figures = finding.figures
   filled = Int(bar_width * i128(figures.followed) / figures.chances)
-  bar = "█".repeat(filled) + "░".repeat(bar_width - filled)
   [
-    "   {bar} {wording.share(figures.followed, figures.chances, "time")}",
+    "   {bar(filled)} {wording.share(figures.followed, figures.chances, "time")}",
     "   The reader saw {figures.caught.with_commas()} of those coming.",
   ]
 }
+
+fn bar(filled: Int) -> Text { "█".repeat(filled) + "░".repeat(bar_width - filled) }
