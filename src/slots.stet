@@ -3,6 +3,7 @@
 // A hash picks one slot, which is a 64-byte cache line of 16 entries. Two more bytes of the hash
 // tell the entries of a slot apart. Histories that agree in both share an entry, so the counts are
 // good for guessing, but must never be quoted.
+part proofs/slots
 
 pub const entries_per_slot = 16
 
@@ -93,6 +94,8 @@ pub spec fn Table.slot_count(self) -> Int { @slots.size }
 
 // The slot comes from the top of the hash, and the check from the bottom.
 pub inline fn Table.address(self, hash: u64) -> Address {
+  claim result.slot < @slots.size
+
   Address { slot: Int(hash.mul_high(u64(@slots.size))), check: u16.wrap(hash) }
 }
 
@@ -168,4 +171,36 @@ pub inline fn Table.held_at(self, slot: Size, way: Way) -> (u16, Counts) {
   require slot < @slots.size
 
   (@slots[slot].checks[way], @slots[slot].counts[way])
+}
+
+// Which entry of its slot belongs to an address, if any does.
+pub spec fn Table.way_of(self, address: Address) -> Way? {
+  opaque
+  if address.slot < @slots.size and @find(address).is_own() { @find(address).way() } else { none }
+}
+
+// The table after a whole update, which counts one more answer for a hash. The reader's memory is
+// proved to act as if it made these updates, one after another.
+pub spec fn Table.after(self, hash: u64, is_yes: Bool) -> Table {
+  opaque
+  spec address = @address(hash)
+  spec entry = @find(address)
+  spec counted = @counts(entry).after(answer(is_yes))
+  claim result.slots.size == @slots.size
+
+  // The hash's own counts take in the answer.
+  claim result.counts(result.find(address)) == counted
+  claim result.held_at(address.slot, entry.way()) == (address.check, counted)
+
+  // Every entry but one is untouched, in this slot and in all the others.
+  claim every at in 0..@slots.size {
+    every way in 0..entries_per_slot {
+      (at == address.slot and way == entry.way()) or result.held_at(at, way) == @held_at(at, way)
+    }
+  }
+
+  var next = self
+  found = @find(@address(hash))
+  next.put(found, @counts(found).after(answer(is_yes)))
+  next
 }
