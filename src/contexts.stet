@@ -1,4 +1,6 @@
 // The ways in which the reader looks back at recent play, and their hashes.
+part proofs/contexts
+
 import ./round { Round, Side }
 
 // The last 64 rounds, with the latest in bit 0. Before the game, all were tails and were lost.
@@ -6,6 +8,8 @@ import ./round { Round, Side }
 pub data History { heads: u64 = 0, wins: u64 = 0, turns: u64 = 0 }
 
 pub inline fn History.after(self, round: Round) -> History {
+  claim if @is_consistent() { result.is_consistent() }
+
   is_heads = u64(round.move is :heads)
   is_win = u64(round.is_win())
   History {
@@ -13,6 +17,12 @@ pub inline fn History.after(self, round: Round) -> History {
     wins: (@wins <<% 1) | is_win,
     turns: (@turns <<% 2) | (((@heads ^ is_heads) & 1) << 1) | is_win,
   }
+}
+
+// Whether `turns` agrees with the other two fields, in the eight rounds that a key can have.
+pub spec fn History.is_consistent(self) -> Bool {
+  even_bits(@turns & 0xffff) == @wins & 0xff
+    and even_bits((@turns & 0xffff) >> 1) == (@heads ^ (@heads >> 1)) & 0xff
 }
 
 // `side(1)` is the latest move.
@@ -85,13 +95,24 @@ pub inline fn Context.hash(self, history: History) -> u64 {
 // The hash of any history that has this key.
 pub fn Context.hash_of_key(self, key: u64) -> u64 {
   if @view is not :switches_and_results { return @salted(key) }
+  @salted(unzipped(key, @length))
+}
+
+// Moves the switches of some turns to the high half of a number, and their wins to the low half.
+fn unzipped(turns: u64, length: Length) -> u64 {
+  spec mask = u64((1 << length) - 1)
+  claim result == ((even_bits(turns >> 1) & mask) <<% 32) | (even_bits(turns) & mask)
+
   var switches: u64 = 0, wins: u64 = 0
-  for ago in 0..@length {
-    switches |= ((key >> (2 * ago + 1)) & 1) << ago
-    wins |= ((key >> (2 * ago)) & 1) << ago
+  for ago in 0..length {
+    invariant switches == even_bits(turns >> 1) & u64((1 << ago) - 1)
+    invariant wins == even_bits(turns) & u64((1 << ago) - 1)
+
+    switches |= ((turns >> (2 * ago + 1)) & 1) << ago
+    wins |= ((turns >> (2 * ago)) & 1) << ago
   }
 
-  @salted((switches << 32) | wins)
+  (switches << 32) | wins
 }
 
 inline fn Context.salted(self, seen: u64) -> u64 {

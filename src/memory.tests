@@ -71,5 +71,6 @@ test "an exchange is a lookup and then a record" (seed: Int, size: TableSize) {
     history = history.after(Round { move, guess: moves[at / 50] })
   }
 
-  expect exchanged == in_turn
+  expect exchanged.table == in_turn.table
+  expect exchanged.cells == in_turn.cells and exchanged.loans == in_turn.loans
 }

@@ -94,9 +94,14 @@ pub spec fn Table.slot_count(self) -> Int { @slots.size }
 
 // The slot comes from the top of the hash, and the check from the bottom.
 pub inline fn Table.address(self, hash: u64) -> Address {
-  claim result.slot < @slots.size
+  claim result.slot < @slots.size and result == address_among(@slots.size, hash)
 
   Address { slot: Int(hash.mul_high(u64(@slots.size))), check: u16.wrap(hash) }
+}
+
+pub spec fn address_among(slot_count: Int, hash: u64) -> Address {
+  opaque
+  Address { slot: Int(hash.mul_high(u64(slot_count.clamp(0, 1 << 56)))), check: u16.wrap(hash) }
 }
 
 // Starts loading a slot, so that its cache miss overlaps other work.
@@ -173,9 +178,16 @@ pub inline fn Table.held_at(self, slot: Size, way: Way) -> (u16, Counts) {
   (@slots[slot].checks[way], @slots[slot].counts[way])
 }
 
+pub spec fn Table.counts_for(self, hash: u64) -> Counts { @counts(@find(@address(hash))) }
+
 // Which entry of its slot belongs to an address, if any does.
 pub spec fn Table.way_of(self, address: Address) -> Way? {
   opaque
+
+  claim if result is some(way) {
+    address.slot < @slots.size and @held_at(address.slot, way).0 == address.check
+  }
+
   if address.slot < @slots.size and @find(address).is_own() { @find(address).way() } else { none }
 }
 
@@ -189,7 +201,7 @@ pub spec fn Table.after(self, hash: u64, is_yes: Bool) -> Table {
   claim result.slots.size == @slots.size
 
   // The hash's own counts take in the answer.
-  claim result.counts(result.find(address)) == counted
+  claim result.counts_for(hash) == counted
   claim result.held_at(address.slot, entry.way()) == (address.check, counted)
 
   // Every entry but one is untouched, in this slot and in all the others.

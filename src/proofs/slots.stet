@@ -19,6 +19,11 @@ pub proof fn finds_alike(first: Table, second: Table, address: Address, uses: u8
 
   claim first.find(address).is_own() == second.find(address).is_own()
   claim first.find(address).evicts_uses(uses) or first.find(address) == second.find(address)
+  claim if every way in 0..entries_per_slot {
+    first.held_at(address.slot, way) == second.held_at(address.slot, way)
+  } {
+    first.find(address) == second.find(address)
+  }
 
   (one, other) = (first.slots[address.slot], second.slots[address.slot])
   prove every way in 0..entries_per_slot {
