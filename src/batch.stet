@@ -98,6 +98,8 @@ simd fn Reader.play_usual(
   var history = @history, weights = log[from], at = from, is_tied = false
   var addresses = @seen.locate_long(history.heads)
   while at < played.size {
+    invariant @seen.is_sound() and history.is_consistent()
+    invariant memory.are_long_addresses(addresses, @seen.slot_count(), history.heads)
     invariant from <= at <= played.size and @game == old @game + played[from..at]
     invariant every i in 0..from { played[i] == (old played)[i] }
     invariant every i in from..at {

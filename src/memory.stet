@@ -7,7 +7,7 @@
 //
 // The cache changes no answer. If a colliding hash finds a receipt, or an eviction might depend on
 // counts that are lent, the slot's counts are recalled first.
-part exchange, proofs/memory
+part exchange, proofs/memory, proofs/exchange
 
 import ./contexts { Context, History, lanes, rows }
 import ./round { Side }
@@ -30,6 +30,9 @@ fn cells_of(some_contexts: [Context]) -> Int {
 }
 
 inline fn cell_of(i: Int, history: History) -> Int {
+  require 0 <= i < contexts.count
+  claim never panics
+
   first_cells[i] + Int(contexts.all[i].key(history))
 }
 

@@ -23,6 +23,7 @@ pub type Reader {
   // Every round so far. Only claims can read it, and it takes no memory.
   pub readonly game: ProofOnly<List<Round>> = proof_only([]),
 }
+  claim @seen.is_sound() and @history.is_consistent()
 
 // The seed only matters when the evidence is even, as it is in the first round.
 pub fn Reader.new(seed: Int, slot_count: Size = usual_slot_count) -> Reader {

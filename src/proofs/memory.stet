@@ -147,6 +147,10 @@ spec fn place_of(history: History, i: Int) -> Place {
   opaque
 
   require 0 <= i < contexts.count
+  claim (result.cell is none) == is_long(i) by { cases i }
+  claim if result.cell is some(at) { 0 <= at < cell_count and context_of_cell(at) == i } by {
+    cell_tells_context(history, i)
+  }
 
   context = contexts.all[i]
   Place {
@@ -282,6 +286,19 @@ proof fn cell_update_is_sound(before: Memory, after: Memory, cell: Int, is_yes: 
   update_is_sound(before, after, place, is_yes, address, way)
 }
 
+// Whether a history has this entry, with these counts either in it or on loan to its cell.
+spec fn Memory.has_stored(self, place: Place, entry: Entry, counts: Counts) -> Bool {
+  require @has_sizes(), entry.address.slot < @loans.size
+
+  (check, held) = @table.held_at(entry.address.slot, entry.way())
+  check == entry.address.check
+    and if has_loan(@loans[entry.address.slot], entry.way()) {
+      @in_cell(place) == counts and min(held.uses(), counts.uses()) >= uses_to_lend
+    } else {
+      @in_cell(place) == unseen and held == counts
+    }
+}
+
 proof fn table_update_is_sound(
   before: Memory,
   after: Memory,
@@ -291,7 +308,6 @@ proof fn table_update_is_sound(
   counts: Counts,
 ) {
   spec slot = entry.address.slot
-  spec held = after.table.held_at(slot, entry.way())
 
   require before.is_sound(), place.is_valid(), before.in_cell(place) == unseen, after.has_sizes()
   require entry == before.table.find(before.table.address(place.hash))
@@ -303,12 +319,7 @@ proof fn table_update_is_sound(
     place.cell == cell or after.cells[cell] == before.cells[cell]
   }
 
-  require held.0 == entry.address.check
-  require if has_loan(after.loans[slot], entry.way()) {
-    after.in_cell(place) == counts and min(held.1.uses(), counts.uses()) >= uses_to_lend
-  } else {
-    after.in_cell(place) == unseen and held.1 == counts
-  }
+  require after.has_stored(place, entry, counts)
 
   claim after.is_sound()
 

@@ -58,3 +58,19 @@ pub proof fn update_keeps_ways(before: Table, hash: u64, is_yes: Bool, other: Ad
   unfold before.after(hash, is_yes)
   way_is_found(before.after(hash, is_yes), other)
 }
+
+// This table with one slot as it is in another.
+pub spec fn Table.with_slot_of(self, other: Table, changed: Size) -> Table {
+  opaque
+
+  require changed < @slot_count(), other.slot_count() == @slot_count()
+  claim result.slot_count() == @slot_count()
+  claim every slot in 0..@slot_count() {
+    every way in 0..entries_per_slot {
+      result.held_at(slot, way)
+        == if slot == changed { other.held_at(slot, way) } else { @held_at(slot, way) }
+    }
+  }
+
+  Table { slots: @slots.with_item_at(changed, other.slots[changed]) }
+}
