@@ -10,6 +10,7 @@ type MixerLog = [Mixer; longest_stretch + 1]
 // Plays a round for each item of `played`. `move_at` is given its position and the earlier rounds,
 // but not the guess, and may be asked more than once.
 pub fn Reader.play_all(edit self, edit played: [Round], move_at: pure fn(Int, History) -> Side) {
+  proved require @is_fair()
   claim every at, round in played {
     any history: History { round.move == move_at(at, history) }
   }
@@ -23,6 +24,7 @@ pub fn Reader.play_all(edit self, edit played: [Round], move_at: pure fn(Int, Hi
 
   var log = [@mixer; longest_stretch + 1]
   for start in 1..played.size by longest_stretch {
+    invariant @is_between_rounds(@history, @mixer)
     invariant @game == old @game + played[..min(start, played.size)]
     invariant every at in 0..min(start, played.size) {
       any history: History { played[at].move == move_at(at, history) }
@@ -46,6 +48,8 @@ fn Reader.play_stretch(
   move_at: pure fn(Int, History) -> Side,
 ) {
   require played.size <= longest_stretch
+  proved require @is_between_rounds(@history, log[0])
+  claim @is_between_rounds(@history, log[played.size])
   claim every at, round in played {
     any history: History { round.move == move_at(at, history) }
   }
@@ -55,6 +59,7 @@ fn Reader.play_stretch(
   var next: Size = 0
   while next < played.size {
     invariant next <= played.size and @game == old @game + played[..next]
+    invariant @is_between_rounds(@history, log[next])
     invariant every i in 0..next {
       any history: History { played[i].move == move_at(i, history) }
     }
@@ -65,6 +70,7 @@ fn Reader.play_stretch(
     if not is_tied { log[at + 1] = log[at] }
     lean = if is_tied { F32(0) } else { @learn_unusual(edit log[at + 1], move) }
     played[at] = Round { move, guess: @choose(lean) }
+    proof one_more_round(@start, @game, played[at])
     @history = @history.after(played[at])
     @game = proof_only(@game + [played[at]])
     next = at + 1
@@ -73,8 +79,13 @@ fn Reader.play_stretch(
 
 // Learns from a move in any round, and returns the lean from before it.
 simd fn Reader.learn_unusual(edit self, edit weights: Mixer, move: Side) -> F32 {
-  chances = chances_of_heads(@seen.exchange(@history, move), @history)
-  weights.lean_and_learn(chances, move is :heads)
+  proved require @is_between_rounds(@history, weights)
+  claim identical(result, @mind().lean()) and @has_learned(@mind().after(move), weights)
+
+  found = @seen.exchange(@history, move)
+  proof memory.only_one_lookup(found, @mind().table, @history)
+  proof unfold @mind().after(move)
+  weights.lean_and_learn(chances_of_heads(found, @history), move is :heads)
 }
 
 // This is the hot loop. It makes no calls, so it stops at a round that needs one, and returns its
@@ -87,7 +98,16 @@ simd fn Reader.play_usual(
   move_at: pure fn(Int, History) -> Side,
 ) -> (Size, Bool) {
   require from <= played.size <= longest_stretch
-  claim from <= result.0 <= played.size
+  proved require @is_between_rounds(@history, log[from])
+  claim from <= result.0 <= played.size and @has_guessed_fairly(@history)
+  claim if result.1 {
+    result.0 < played.size
+      and @mind().lean() == 0.0
+      and @has_learned(@mind().after(move_at(result.0, @history)), log[result.0 + 1])
+  } else {
+    @has_learned(@mind(), log[result.0])
+  }
+
   claim every i in 0..from { played[i] == (old played)[i] }
   claim every i in from..result.0 {
     any history: History { played[i].move == move_at(i, history) }
@@ -101,6 +121,7 @@ simd fn Reader.play_usual(
     invariant @seen.is_sound() and history.is_consistent()
     invariant memory.are_long_addresses(addresses, @seen.slot_count(), history.heads)
     invariant from <= at <= played.size and @game == old @game + played[from..at]
+    invariant not is_tied and @is_between_rounds(history, weights) and identical(weights, log[at])
     invariant every i in 0..from { played[i] == (old played)[i] }
     invariant every i in from..at {
       any earlier: History { played[i].move == move_at(i, earlier) }
@@ -113,6 +134,8 @@ simd fn Reader.play_usual(
     long = @seen.find_long(addresses)
     found = @seen.gather(history, long)
     if not @seen.is_usual(found, long) { break }
+    proof memory.only_one_lookup(found, @seen.uncached, history)
+    proof unfold @mind().after(move)
     @seen.scatter(history, long, found, move)
     lean = weights.lean_and_learn(chances_of_heads(found, history), move is :heads)
     log[at + 1] = weights
@@ -122,6 +145,7 @@ simd fn Reader.play_usual(
     }
 
     round = Round { move, guess: if lean > 0.0 { :heads } else { :tails } }
+    proof one_more_round(@start, @game, round)
     played[at] = round
     history = history.after(round)
     @game = proof_only(@game + [round])

@@ -5,7 +5,7 @@ import ./round { Round, Side }
 import ./tally { Tally }
 
 pub type Game { pub readonly reader: Reader, pub readonly tally: Tally }
-  claim @tally.game == @reader.game
+  claim @tally.game == @reader.game and @reader.is_fair()
 
 pub fn Game.new(seed: Int, slot_count: Size = reader.usual_slot_count) -> Game {
   require slot_count > 0

@@ -28,7 +28,7 @@ pub type Score {
   claim @rounds == @game.size and @caught == @game.count(round => round.move == round.guess)
 
 type Match { place: Size, player: Player, reader: Reader, score: Score = Score {} }
-  claim @score.game == @reader.game
+  claim @score.game == @reader.game and @reader.is_fair()
 
 type Heat { waiting: Deque<Match>, scores: List<Score> }
 

@@ -67,6 +67,23 @@ pub spec fn is_lookup(found: Lookup, counted: Table, history: History) -> Bool {
   }
 }
 
+pub spec fn lookup(counted: Table, history: History) -> Lookup {
+  opaque
+
+  claim is_lookup(result, counted, history)
+
+  var found = [[unseen; lanes]; rows]
+  for i in 0..contexts.count {
+    invariant every k in 0..i {
+      found[k / lanes][k % lanes] == counted.counts_for(place_of(history, k).hash)
+    }
+
+    found[i / lanes][i % lanes] = counted.counts_for(place_of(history, i).hash)
+  }
+
+  found
+}
+
 // A table after the first `end` contexts have each counted a move, with one update apiece.
 pub spec fn recorded(counted: Table, history: History, move: Side, end: Int) -> Table {
   claim result.slot_count() == counted.slot_count()

@@ -33,6 +33,8 @@ pub inline fn Mixer.learn(edit self, chances: Chances, was_heads: Bool) {
 // Returns the lean from before the move, which has no part in it, and learns from the move. Doing
 // both at once lets their two sums share a vector.
 pub inline fn Mixer.lean_and_learn(edit self, chances: Chances, was_heads: Bool) -> F32 {
+  claim identical(result, (old self).blind_lean(chances))
+
   // For tails this gives the negative of each chance. Scaling by their total takes the sign off.
   offset = [F32(1), F32(0)][Int(was_heads)]
   var leans = [[F32(0); lanes]; rows], earned = [[F32(0); lanes]; rows]
@@ -52,6 +54,28 @@ pub inline fn Mixer.lean_and_learn(edit self, chances: Chances, was_heads: Bool)
   }
 
   lean
+}
+
+pub spec fn Mixer.after(self, chances: Chances, was_heads: Bool) -> Mixer {
+  var next = self
+  _ = next.lean_and_learn(chances, was_heads)
+  next
+}
+
+// The lean, worked out with no move in sight.
+spec fn Mixer.blind_lean(self, chances: Chances) -> F32 {
+  opaque
+  var sum = @lane_lean(chances, 0)
+  for lane in 1..lanes { sum += @lane_lean(chances, lane) }
+  sum
+}
+
+spec fn Mixer.lane_lean(self, chances: Chances, lane: Int) -> F32 {
+  require 0 <= lane < lanes
+
+  @weights[0][lane] * (chances[0][lane] - 0.5)
+    + @weights[1][lane] * (chances[1][lane] - 0.5)
+    + @weights[2][lane] * (chances[2][lane] - 0.5)
 }
 
 // Adds up two tables, in the first two lanes of a vector. Each has its rows added together, and

@@ -35,6 +35,9 @@ const batch_size = 4096
 // Plays some more rounds, and passes them on a batch at a time. An opponent is shown the earlier
 // rounds, but not the sealed guess.
 pub fn Player.play(edit self, edit against: Reader, rounds: Int, handle: fn([Round])) {
+  proved require against.is_fair()
+  claim against.is_fair()
+
   var batch = [unplayed; batch_size], left = rounds
   while left > 0 {
     edit played = batch[..min(left, batch_size)]
@@ -53,6 +56,8 @@ pub fn Player.play(edit self, edit against: Reader, rounds: Int, handle: fn([Rou
 // An opponent that takes no notice of who won can make all its moves first.
 fn Player.play_regardless(edit self, edit against: Reader, edit played: [Round]) {
   require played.size <= batch_size
+  proved require against.is_fair()
+  claim against.is_fair() and against.game == old against.game + played
 
   var moves = [Side.heads; batch_size]
   @choose_moves(against.history.heads, edit moves[..played.size])
@@ -74,6 +79,8 @@ fn Player.choose_moves(edit self, earlier_heads: u64, edit moves: [Side]) {
 // So each roll of the dice is turned into a bit for each situation, which is set for heads.
 simd fn Player.play_reacting(edit self, edit against: Reader, edit played: [Round]) {
   require played.size <= batch_size
+  proved require against.is_fair()
+  claim against.is_fair() and against.game == old against.game + played
 
   var chances = [0.0; 8], urges_tails: u8 = 0, replies = [u8(0); batch_size]
   for situation in 0..8 {

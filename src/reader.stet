@@ -1,12 +1,13 @@
 // The mind reader. It ends each round by sealing its guess for the next, so a guess already exists
 // when the move that it's about arrives.
-part batch
+part batch, mind, proofs/reader
 
 import random
 import ./contexts { Context, History, lanes, rows }
 import ./memory { Lookup, Memory }
 import ./mixer { Chances, Mixer, Trust }
 import ./round { Round, Side }
+import ./slots { Table }
 
 // These take 4 MiB, and hold about a million histories.
 pub const usual_slot_count = 1 << 16
@@ -20,32 +21,42 @@ pub type Reader {
   // What the guess was made from, which is kept to learn from once the move is known.
   chances: Chances,
   tie_breaker: random.Rng,
-  // Every round so far. Only claims can read it, and it takes no memory.
+  // How the reader began, and every round since. Only claims can read them, and they take no
+  // memory.
+  start: ProofOnly<Mind>,
   pub readonly game: ProofOnly<List<Round>> = proof_only([]),
 }
   claim @seen.is_sound() and @history.is_consistent()
+  claim every method { identical(@start, old @start) }
+  claim every pub method { @is_fair() }
 
 // The seed only matters when the evidence is even, as it is in the first round.
 pub fn Reader.new(seed: Int, slot_count: Size = usual_slot_count) -> Reader {
   require slot_count > 0
-  claim result.game.is_empty()
+  claim result.game.is_empty() and result.is_fair()
+  claim identical(result.start, first_mind(seed, Table.new(slot_count)))
 
+  seen = Memory.new(slot_count)
+  spec start = first_mind(seed, seen.uncached)
   var reader = Reader {
     guess: :heads,
     history: History {},
-    seen: Memory.new(slot_count),
+    seen,
     mixer: Mixer.new(),
     trust: Trust.new(),
     chances: [[0.5; lanes]; rows],
     tie_breaker: random.new(seed),
+    start: proof_only(start),
   }
 
+  proof unfold reader.start.made_guesses_of(reader.game)
   reader.seal_guess()
   reader
 }
 
 // Reveals the sealed guess beside the move, learns from the move, and seals the next guess.
 pub fn Reader.play(edit self, move: Side) -> Round {
+  proved require @is_fair()
   claim result == Round { move, guess: old @guess }
   claim @game == old @game + [result]
   claim @seen.slot_count() == old @seen.slot_count()
@@ -66,6 +77,12 @@ pub fn Reader.most_trusted(self) -> Context? {
 }
 
 fn Reader.learn(edit self, round: Round) {
+  proved require @is_fair(), round.guess == @guess
+  claim @is_between_rounds(@history, @mixer) and @game == old @game + [round]
+  claim @seen.slot_count() == old @seen.slot_count()
+
+  proof one_more_round(@start, @game, round)
+  proof unfold @mind().after(round.move)
   @mixer.learn(@chances, round.move is :heads)
   @trust.add([@mixer])
   @seen.record(@history, round.move)
@@ -74,7 +91,12 @@ fn Reader.learn(edit self, round: Round) {
 }
 
 fn Reader.seal_guess(edit self) {
-  @chances = chances_of_heads(@seen.counts(@history), @history)
+  proved require @is_between_rounds(@history, @mixer)
+  claim @is_fair()
+
+  found = @seen.counts(@history)
+  proof memory.only_one_lookup(found, @seen.uncached, @history)
+  @chances = chances_of_heads(found, @history)
   @guess = @choose(@mixer.lean(@chances))
 }
 

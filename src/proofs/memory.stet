@@ -329,3 +329,18 @@ proof fn table_update_is_sound(
   slots.update_takes_its_way(before.uncached, place.hash, is_yes)
   update_is_sound(before, after, place, is_yes, entry.address, entry.way())
 }
+
+pub proof fn only_one_lookup(found: Lookup, counted: Table, history: History) {
+  require is_lookup(found, counted, history)
+  claim found == lookup(counted, history)
+
+  other = lookup(counted, history)
+  prove every row in 0..rows {
+    every lane in 0..lanes { found[row][lane] == other[row][lane] }
+  } by {
+    i = lanes * row + lane
+    prove found[i / lanes][i % lanes] == counted.counts_for(place_of(history, i).hash)
+  }
+
+  prove every row in 0..rows { found[row] == other[row] }
+}
