@@ -17,7 +17,16 @@ pub type Counts = distinct u16
 pub const unseen = Counts(0)
 
 pub fn counts_of(no: u8, yes: u8) -> Counts { Counts((u16(yes) << 8) | u16(no)) }
-pub inline fn Counts.uses(self) -> u16 { (u16(self) & 0xff) + (u16(self) >> 8) }
+
+spec fn Counts.times(self, is_yes: Bool) -> Int {
+  if is_yes { Int(u16(self)) / 256 } else { Int(u16(self)) % 256 }
+}
+
+pub inline fn Counts.uses(self) -> u16 {
+  claim result == @times(true) + @times(false)
+
+  (u16(self) & 0xff) + (u16(self) >> 8)
+}
 
 // An answer is a mask of the byte that counts it.
 pub inline fn answer(is_yes: Bool) -> u16 {
@@ -27,6 +36,14 @@ pub inline fn answer(is_yes: Bool) -> u16 {
 // A count that's full halves both, which keeps their ratio and lets old play fade. So neither can
 // carry, and the sum needs no guard.
 pub inline fn Counts.after(self, given: u16) -> Counts {
+  claim every is_yes: Bool {
+    if given == answer(is_yes) {
+      divisor = if @times(is_yes) == 255 { 2 } else { 1 }
+      result.times(is_yes) == @times(is_yes) / divisor + 1
+        and result.times(not is_yes) == @times(not is_yes) / divisor
+    }
+  }
+
   bits = u16(self)
   Counts((if bits & given == given { (bits >> 1) & 0x7f7f } else { bits }) +% (given & 0x0101))
 }
