@@ -84,7 +84,6 @@ simd fn Reader.learn_unusual(edit self, edit weights: Mixer, move: Side) -> F32 
 
   found = @seen.exchange(@history, move)
   proof memory.only_one_lookup(found, @mind().table, @history)
-  proof unfold @mind().after(move)
   weights.lean_and_learn(chances_of_heads(found, @history), move is :heads)
 }
 

@@ -28,8 +28,6 @@ pub inline fn Memory.find_long(self, long: LongAddresses) -> LongEntries {
     if are_long_addresses(long, @slot_count(), history.heads) { @are_long_entries(result, history) }
   } by {
     long_contexts_see_sides(history)
-    unfold @entry_for(history, first_long)
-    unfold @entry_for(history, first_long + 1)
   }
 
   @table.find_two(long[0], long[1])
@@ -67,7 +65,7 @@ inline fn Memory.gather_row(
 
 inline fn Memory.gather_one(self, i: Int, history: History, long: LongEntries) -> Counts {
   proved require @are_long_entries(long, history), 0 <= i < contexts.count
-  claim result == @gathered(history, long, i) by { unfold place_of(history, i) }
+  claim result == @gathered(history, long, i)
 
   if has_cells(contexts.all[i]) {
     @cells[cell_of(i, history)]
@@ -136,8 +134,9 @@ pub inline fn Memory.scatter(
   proved require @is_gathered(found, history, long), @is_usual(found, long)
   claim @is_sound() and @uncached == recorded(old @uncached, history, move, contexts.count)
 
+  // No context can disturb another, so storing them all at once is the same as doing so in turn.
+  proof usual_round_is_apart(self, history, long, found)
   spec before = self
-  proof usual_round_is_apart(before, history, long, found)
   @store(history, long, found, move)
   proof store_counts_the_rest(before, self, history, long, found, move)
   proof at_once_is_sound(before, self, history, move, contexts.count)
@@ -158,8 +157,6 @@ inline fn Memory.store(edit self, history: History, long: LongEntries, found: Lo
 
   prove every i in 0..contexts.count {
     counted[i / lanes][i % lanes] == with_move(found, history, move, i)
-  } by {
-    answer_is_listed(history, move, i)
   }
 
   for row in 0..rows {
@@ -207,10 +204,7 @@ pub simd fn Memory.exchange(edit self, history: History, move: Side) -> Lookup {
     unfold place_of(history, first)
   }
 
-  prove @entry_for(history, last) == short[1] by {
-    unfold @entry_for(history, last)
-    unfold place_of(history, last)
-  }
+  prove @entry_for(history, last) == short[1] by { unfold @entry_for(history, last) }
 
   if first != last and share_slot(short[0], short[1]) { return @exchange_in_turn(history, move) }
   for entry in short {
@@ -223,7 +217,8 @@ pub simd fn Memory.exchange(edit self, history: History, move: Side) -> Lookup {
   found
 }
 
-// Does what `scatter` does, and fills in `found` for the missing contexts from their entries.
+// Does what `scatter` does, and fills in `found` for the missing contexts from their entries. If
+// only one is missing, it's given twice.
 inline fn Memory.scatter_with_missing(
   edit self,
   history: History,
@@ -275,13 +270,6 @@ inline fn Memory.record_missing(
   )
 
   counts = before.after(answer(move == contexts.all[i].yes_side(history)))
-  proof {
-    unfold place_of(history, i)
-    unfold is_yes_for(history, move, i)
-    receipt_looks_used(cell_of(i, history))
-    one_more_loan(@loans[entry.address.slot], counts.uses() >= uses_to_lend, entry.way())
-  }
-
   @put_short(entry, cell_of(i, history), counts)
 }
 

@@ -164,7 +164,6 @@ pub fn Memory.record(edit self, history: History, move: Side) {
     is_yes = move == context.yes_side(history)
     cell: Int? = if has_cells(context) { cell_of(i, history) } else { none }
     proof place_is_valid(history, i)
-    prove place_of(history, i) == Place { hash: context.hash(history), cell }
     prove is_yes == is_yes_for(history, move, i)
     if cell is some(at) and @cells[at] != unseen {
       @record_in_cell(at, is_yes)
@@ -230,11 +229,7 @@ simd fn Memory.recall(edit self, slot: Size) {
 
   while @loans[slot] != 0 {
     invariant @is_sound() and @uncached == old @uncached
-    invariant every cell in 0..cell_count {
-      @cells[cell] == unseen or @cells[cell] == old @cells[cell]
-    }
 
-    spec before = self
     proof lowest_loan(@loans[slot])
     (check, receipt) = @table.held_at(slot, @loans[slot].trailing_zeros())
     address = Address { slot, check }
@@ -244,7 +239,6 @@ simd fn Memory.recall(edit self, slot: Size) {
     @table.put(@table.find(address), @cells[cell])
     @cells[cell] = unseen
     @loans[slot] &= @loans[slot] - 1
-    proof recall_is_sound(before, self, address, before.loans[slot].trailing_zeros(), cell)
   }
 }
 

@@ -55,8 +55,6 @@ pub proof fn guess_ignores_its_move(start: Mind, first: [Round], second: [Round]
   require every earlier in 0..at { first[earlier].move == second[earlier].move }
   claim first[at].guess == second[at].guess
 
-  unfold start.made_guesses_of(first)
-  unfold start.made_guesses_of(second)
   same_moves_same_mind(start, first[..at], second[..at])
 }
 

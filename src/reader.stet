@@ -49,7 +49,6 @@ pub fn Reader.new(seed: Int, slot_count: Size = usual_slot_count) -> Reader {
     start: proof_only(start),
   }
 
-  proof unfold reader.start.made_guesses_of(reader.game)
   reader.seal_guess()
   reader
 }

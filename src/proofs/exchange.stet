@@ -110,24 +110,12 @@ proof fn at_once_is_sound(before: Memory, after: Memory, history: History, move:
   decreases end
   claim after.is_sound()
 
-  if end == 0 {
-    same_is_sound(before, after)
-  } else {
+  if end == 0 {} else {
     earlier = undone(before, after, history, move, end - 1)
     undoing_keeps_the_rest(before, earlier, after, history, move, end - 1)
     at_once_is_sound(before, earlier, history, move, end - 1)
     redoing_is_sound(before, earlier, after, history, move, end - 1)
   }
-}
-
-proof fn same_is_sound(before: Memory, after: Memory) {
-  require before.is_sound(), after.has_sizes(), after.uncached == before.uncached
-  require every cell in 0..cell_count { after.cells[cell] == before.cells[cell] }
-  require every slot in 0..before.loans.size {
-    every way in 0..entries_per_slot { is_same_entry(before, after, slot, way) }
-  }
-
-  claim after.is_sound()
 }
 
 proof fn undoing_keeps_the_rest(
@@ -145,8 +133,6 @@ proof fn undoing_keeps_the_rest(
 
   prove every i in 0..last { has_counted(before, earlier, history, move, i) } by {
     prove has_counted(before, after, history, move, i)
-    unfold has_counted(before, after, history, move, i)
-    unfold has_counted(before, earlier, history, move, i)
     prove earlier.in_cell(place_of(history, i)) == after.in_cell(place_of(history, i))
     if before.entry_for(history, last) is some(entry) {
       prove not before.writes_slot(history, i, entry.address.slot)
@@ -171,8 +157,6 @@ proof fn redoing_is_sound(
 
   (place, is_yes) = (place_of(history, last), is_yes_for(history, move, last))
   place_is_valid(history, last)
-  unfold has_counted(before, after, history, move, last)
-  unfold before.entry_for(history, last)
   prove after.uncached == earlier.uncached.after(place.hash, is_yes)
   if before.entry_for(history, last) is some(entry) {
     slots.finds_alike(before.table, earlier.table, entry.address, uses_to_lend)
@@ -217,7 +201,6 @@ proof fn reads_real_counts(seen: Memory, history: History, i: Int) {
 
   place_is_valid(history, i)
   cell_has_counts(seen, place_of(history, i))
-  unfold seen.entry_for(history, i)
   if seen.entry_for(history, i) is some(entry) {
     finds_as_uncached(seen, entry.address)
     prove seen.is_entry_sound(entry.address.slot, entry.way())
@@ -234,16 +217,6 @@ proof fn long_contexts_see_sides(history: History) {
   spec sides = History { heads: history.heads }
   claim place_of(history, first_long) == place_of(sides, first_long)
   claim place_of(history, first_long + 1) == place_of(sides, first_long + 1)
-}
-
-proof fn answer_is_listed(history: History, move: Side, i: Int) {
-  require 0 <= i < contexts.count
-
-  spec moves = Int(2 * (history.heads & 1)) + Int(move is :heads)
-  claim answers[moves][i / lanes][i % lanes] == answer(is_yes_for(history, move, i))
-
-  unfold is_yes_for(history, move, i)
-  cases i
 }
 
 spec fn with_move(found: Lookup, history: History, move: Side, i: Int) -> Counts {
@@ -332,7 +305,6 @@ proof fn usual_round_is_apart(seen: Memory, history: History, long: LongEntries,
   claim seen.keeps_apart(history) and is_lookup(found, seen.uncached, history)
 
   prove every i in 0..contexts.count { is_long(i) or seen.entry_for(history, i) is none }
-  prove seen.keeps_apart(history)
   prove every i in 0..contexts.count {
     found[i / lanes][i % lanes] == seen.uncached.counts_for(place_of(history, i).hash)
   } by {
@@ -356,7 +328,6 @@ proof fn store_counts_the_rest(
     is_missing(found, i) or has_counted(before, after, history, move, i)
   } by {
     unfold has_counted(before, after, history, move, i)
-    cases i == first_long, i == first_long + 1
   }
 
   claim if every i in 0..contexts.count { not is_missing(found, i) } {
@@ -501,6 +472,4 @@ proof fn put_keeps_count(
   claim has_counted(before, after, history, move, i)
 
   unfold has_counted(before, stored, history, move, i)
-  unfold has_counted(before, after, history, move, i)
-  prove after.in_cell(place_of(history, i)) == stored.in_cell(place_of(history, i))
 }

@@ -1,6 +1,8 @@
 // Why the cache changes nothing: the table and the cells together always hold what `uncached` does.
 part of memory
 
+// This isn't a claim on Memory, since its helpers each make only a part of an update.
+// Reader claims it instead.
 pub spec fn Memory.is_sound(self) -> Bool {
   @has_sizes()
     and (every slot in 0..@loans.size {
@@ -84,39 +86,7 @@ proof fn finds_as_uncached(seen: Memory, address: Address) {
     entry == seen.uncached.find(address)
   }
 
-  prove every way in 0..entries_per_slot { seen.is_entry_sound(address.slot, way) }
   slots.finds_alike(seen.table, seen.uncached, address, uses_to_lend)
-  slots.way_is_found(seen.uncached, address)
-}
-
-// Moving one cell's counts back into its entry.
-proof fn recall_is_sound(before: Memory, after: Memory, address: Address, way: Way, cell: Int) {
-  require before.is_sound(), after.has_sizes(), after.uncached == before.uncached
-  require 0 <= cell < cell_count,
-    before.cells[cell] != unseen,
-    home(before.loans.size, cell) == address
-  require before.uncached.way_of(address) == way
-  require after.cells == before.cells.with_item_at(cell, unseen)
-  require after.table.held_at(address.slot, way) == (address.check, before.cells[cell])
-  require not has_loan(after.loans[address.slot], way)
-  require keeps_other_entries(before, after, address.slot, way)
-  claim after.is_sound()
-
-  prove before.is_cell_sound(cell)
-  prove every slot in 0..after.loans.size {
-    every other in 0..entries_per_slot {
-      before.is_entry_sound(slot, other) and after.is_entry_sound(slot, other)
-    }
-  }
-
-  prove every other in 0..cell_count {
-    after.cells[other] == unseen
-      or (before.is_cell_sound(other)
-        and home(before.loans.size, other) != address
-        and after.is_cell_sound(other))
-  }
-
-  prove after.has_one_cell_each()
 }
 
 spec fn keeps_other_entries(
@@ -175,29 +145,17 @@ proof fn place_is_valid(history: History, i: Int) {
   require history.is_consistent(), 0 <= i < contexts.count
   claim place_of(history, i).is_valid()
 
-  unfold place_of(history, i)
-  if has_cells(contexts.all[i]) {
-    cell_tells_context(history, i)
-    contexts.key_gives_hash(contexts.all[i], history)
-  }
+  if has_cells(contexts.all[i]) { contexts.key_gives_hash(contexts.all[i], history) }
 }
 
 proof fn cell_tells_context(history: History, i: Int) {
   require 0 <= i < contexts.count, has_cells(contexts.all[i])
   claim 0 <= cell_of(i, history) < cell_count and context_of_cell(cell_of(i, history)) == i
-
-  cases i
 }
 
 proof fn cell_has_counts(seen: Memory, place: Place) {
   require seen.is_sound(), place.is_valid()
   claim seen.in_cell(place) == unseen or seen.in_cell(place) == seen.uncached.counts_for(place.hash)
-
-  if place.cell is some(cell) and seen.cells[cell] != unseen {
-    prove seen.is_cell_sound(cell)
-    unfold home(seen.loans.size, cell)
-    slots.way_is_found(seen.uncached, seen.uncached.address(place.hash))
-  }
 }
 
 proof fn stays_lendable(counts: Counts, is_yes: Bool) {
@@ -236,9 +194,7 @@ proof fn update_is_sound(
   size = before.loans.size
   slots.update_takes_its_way(before.uncached, place.hash, is_yes)
   slots.way_is_found(before.uncached, address)
-  if place.cell is some(cell) {
-    prove home(size, cell) == address by { unfold home(size, cell) }
-  }
+  if place.cell is some(cell) { prove home(size, cell) == address }
 
   prove every slot in 0..size {
     every other in 0..entries_per_slot { after.is_entry_sound(slot, other) }
@@ -260,12 +216,6 @@ proof fn update_is_sound(
       }
     }
   }
-
-  prove every cell in 0..cell_count {
-    place.cell == cell or before.cells[cell] == unseen or home(size, cell) != address
-  }
-
-  prove after.has_one_cell_each()
 }
 
 proof fn cell_update_is_sound(before: Memory, after: Memory, cell: Int, is_yes: Bool) {
@@ -278,7 +228,7 @@ proof fn cell_update_is_sound(before: Memory, after: Memory, cell: Int, is_yes: 
   place = Place { hash: hash_of_cell(cell), cell }
   address = before.uncached.address(place.hash)
   way = before.uncached.find(address).way()
-  prove home(before.loans.size, cell) == address by { unfold home(before.loans.size, cell) }
+  prove home(before.loans.size, cell) == address
   slots.way_is_found(before.uncached, address)
   prove before.is_cell_sound(cell) and before.is_entry_sound(address.slot, way)
   stays_lendable(before.cells[cell], is_yes)
@@ -341,6 +291,4 @@ pub proof fn only_one_lookup(found: Lookup, counted: Table, history: History) {
     i = lanes * row + lane
     prove found[i / lanes][i % lanes] == counted.counts_for(place_of(history, i).hash)
   }
-
-  prove every row in 0..rows { found[row] == other[row] }
 }

@@ -21,11 +21,6 @@ proof fn one_more_round(start: Mind, game: [Round], round: Round) {
   claim start.made_guesses_of(game + [round])
   claim mind.after(round.move).history == mind.history.after(round)
   claim mind.after(round.move).tie_breaker == mind.choice().1
-
-  unfold start.after_moves_of(game).after(round.move)
-  unfold start.made_guesses_of(game)
-  unfold start.made_guesses_of(game + [round])
-  prove every at in 0..=game.size { (game + [round])[..at] == game[..at] }
 }
 
 proof fn same_moves_same_mind(start: Mind, first: [Round], second: [Round]) {

@@ -6,8 +6,6 @@ pub proof fn way_is_found(counted: Table, address: Address) {
 
   spec entry = counted.find(address)
   claim counted.way_of(address) == if entry.is_own() { entry.way() } else { none }
-
-  unfold counted.way_of(address)
 }
 
 // A search only tells counts apart if it has to evict one of them.
@@ -54,8 +52,6 @@ pub proof fn update_keeps_ways(before: Table, hash: u64, is_yes: Bool, other: Ad
 
   claim before.after(hash, is_yes).way_of(other) == way
 
-  unfold before.way_of(other)
-  unfold before.after(hash, is_yes)
   way_is_found(before.after(hash, is_yes), other)
 }
 
