@@ -1,7 +1,7 @@
 import ./games { game_of }
 
-fn screen_after(keys: Str, size: (Int, Int) = (80, 24)) -> Text {
-  var current = Game.new(1, 64), recent = List<Round>(), session = ui.Session.new(size)
+fn screen_after(keys: Str, size: (Int, Int) = (80, 24), seed: Int = 1) -> Text {
+  var current = Game.new(seed, 64), recent = List<Round>(), session = ui.Session.new(size)
   session.send_keys(keys)
   session
     .render((edit provider) => with ui.View = edit provider { view(edit current, edit recent) })
@@ -15,6 +15,11 @@ test "the screen shows the last round, the recent ones and the score" {
   expect shown.contains("reader  {"· ".repeat(22)}T H")
   expect shown.contains("you 2 ") and shown.contains(" reader 0 (0%)")
   expect shown.contains("Round 3. ")
+}
+
+test "the screen is the same whichever guess is sealed" {
+  expect Set.of(List.filled_by(8, seed => Game.new(seed, 64).reader.guess)).size == 2
+  for seed in 0..8 { expect screen_after("", seed: seed) == screen_after("") }
 }
 
 test "arrows and capitals are moves, and other keys and pastes aren't" {
