@@ -12,7 +12,8 @@
 2. Updating or evicting one entry of the table leaves every other entry as it was.
 3. Every figure that I'm told about my habits is what I'd get by recounting the game by hand,
    whatever collides in the table.
-4. However long we play, the table stays the same size, and a few million rounds take seconds.
+4. However long we play, the table stays the same size, and a few million rounds take seconds. Each
+   of its slots fills one 64-byte cache line.
 5. If I have a simple habit, the reader profits from it and the report names it. If I have none, it
    wins about half the rounds, and luck is seldom passed off as a habit.
 
