@@ -1,7 +1,8 @@
+import random
 import ./game { Game }
 import ./games { game_of, tally_of }
 import ./opponents { Opponent }
-import ./round { Round }
+import ./round { Round, Side, unplayed }
 
 fn findings_for(opponent: Opponent, rounds: Int, seed: Int) -> List<Finding> {
   var current = Game.new(seed, 256)
@@ -12,6 +13,39 @@ fn findings_for(opponent: Opponent, rounds: Int, seed: Int) -> List<Finding> {
 fn firm_habits(findings: [Finding]) -> List<Pattern> {
   findings.filter(finding => not finding.could_be_luck).map(finding => finding.pattern)
 }
+
+// A habit multiplies the odds of the side that it calls for.
+data Planted { pattern: Pattern, odds: F64 }
+
+// A player who has these habits and no others, against a reader that tosses a coin.
+fn game_with(habits: [Planted], rounds: Int, seed: Int) -> List<Round> {
+  var dice = random.new(seed), played = List<Round>(), recent = window.empty
+  for at in 0..rounds {
+    var odds = 1.0
+    for planted in habits {
+      called = match planted.pattern {
+        :cued(cued) => cued.calls_for(window.push(recent, unplayed))
+        :echo(lag) => played.get(at - lag)?.move
+      }
+
+      if called is some(side) {
+        odds *= if side is :heads { planted.odds } else { 1.0 / planted.odds }
+      }
+    }
+
+    round = Round { move: toss(edit dice, odds / (1.0 + odds)), guess: toss(edit dice, 0.5) }
+    played.push(round)
+    recent = window.push(recent, round)
+  }
+
+  played
+}
+
+fn toss(edit dice: random.Rng, chance_of_heads: F64) -> Side {
+  if dice.chance(chance_of_heads) { :heads } else { :tails }
+}
+
+fn firm_habits_of(played: [Round]) -> List<Pattern> { firm_habits(find_habits(tally_of(played))) }
 
 test "a planted habit is found, without its shadows" {
   (opponent, planted) = each(
@@ -27,6 +61,21 @@ test "a planted habit is found, without its shadows" {
 test "a long loop is found by its length" {
   expect firm_habits(findings_for(:echo, 2000, 1))[0] == :echo(10)
   expect firm_habits(findings_for(:drummer, 2000, 1))[0] == :echo(23)
+}
+
+test "an opponent that only copies an earlier move is told of no other habit" {
+  expect firm_habits(findings_for(:echo, 2000, each(1..=3))) == [:echo(10)]
+}
+
+test "a short echo isn't told again in other words" {
+  expect firm_habits_of(game_with([Planted { pattern: :echo(2), odds: 5.0 }], 2000, 1))
+    == [:echo(2)]
+}
+
+test "an echo is found beside a stronger habit" {
+  switching = Pattern.cued(Habit { cue: [], action: :switch })
+  habits = [Planted { pattern: switching, odds: 4.0 }, Planted { pattern: :echo(10), odds: 3.0 }]
+  expect firm_habits_of(game_with(habits, 2000, 1)) == [switching, :echo(10)]
 }
 
 test "two habits of one player are both found" {
