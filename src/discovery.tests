@@ -78,6 +78,32 @@ test "an echo is found beside a stronger habit" {
   expect firm_habits_of(game_with(habits, 2000, 1)) == [switching, :echo(10)]
 }
 
+const simple_habits: List<Habit> = [
+  Habit { cue: [], action: :play(:heads) },
+  Habit { cue: [], action: :stay },
+  Habit { cue: [], action: :switch },
+  Habit { cue: [:won], action: :stay },
+  Habit { cue: [:lost, :lost], action: :switch },
+]
+
+// Luck adds a habit to about one game in 20, so two of these 12 may be wrong.
+test "whatever the mix of a cue and an echo, the report has the player's habits and no others" {
+  (cued_odds, echo_odds) = each((4.0, 1.0), (4.0, 2.0), (2.0, 4.0), (1.0, 4.0))
+  var dice = random.new(1), wrong = List<(List<Planted>, List<Pattern>)>()
+  for seed in 0..12 {
+    habits = [
+      Planted { pattern: :cued(simple_habits[dice.below(simple_habits.size)]), odds: cued_odds },
+      Planted { pattern: :echo(2 + dice.below(31)), odds: echo_odds },
+    ].filter(planted => planted.odds > 1.0)
+    told = firm_habits_of(game_with(habits, 3000, seed))
+    if told.size != habits.size or habits.any(planted => not told.has(planted.pattern)) {
+      wrong.push((habits, told))
+    }
+  }
+
+  expect wrong.size <= 2
+}
+
 test "two habits of one player are both found" {
   expect firm_habits(findings_for(:shifty, 2000, 1))
     == [:cued(Habit { cue: [:lost], action: :switch }), :cued(Habit { cue: [:won], action: :stay })]
