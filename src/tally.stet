@@ -5,6 +5,7 @@ part proofs/tally
 
 import ./echoes { Echoes }
 import ./habit { Figures, Habit }
+import ./overlaps { Overlaps }
 import ./recount { Figure }
 import ./round { Round }
 import ./window { Window }
@@ -16,6 +17,7 @@ pub type Tally {
   // How many rounds ended with each window.
   pub readonly counts: List<Int>,
   pub readonly echoes: Echoes,
+  pub readonly overlaps: Overlaps,
   recent: Window,
   // Every round so far. Only claims can read it, and it takes no memory.
   pub readonly game: ProofOnly<List<Round>>,
@@ -35,6 +37,7 @@ pub fn Tally.new() -> Tally {
     caught: 0,
     counts: List.filled(window.count, 0),
     echoes: Echoes.new(),
+    overlaps: Overlaps.new(),
     recent: window.empty,
     game: proof_only([]),
   }
@@ -49,6 +52,7 @@ pub fn Tally.add(edit self, round: Round) {
   @recent = window.push(@recent, round)
   @counts[@recent] += 1
   @echoes.add(round)
+  @overlaps.add_all([round])
 
   prove every habit: Habit, figure: Figure {
     total(@counts, habit, figure, window.count) == recount.of_habit(@game, habit, figure)
@@ -89,6 +93,7 @@ pub fn Tally.add_all(edit self, played: [Round]) {
   @caught += caught
   @recent = recent
   @echoes.add_all(played)
+  @overlaps.add_all(played)
 }
 
 pub fn Tally.figures(self, habit: Habit) -> Figures {
