@@ -7,7 +7,7 @@
 import ./echoes { Lag }
 import ./habit { Action, Figures, Habit, Mark }
 import ./recount { Figure }
-import ./round { Round }
+import ./round { Round, Side }
 import ./tally { Tally }
 import ./window { Window }
 
@@ -38,8 +38,22 @@ spec fn Finding.is_true_of(self, game: [Round]) -> Bool {
   }
 }
 
-// The rounds that ended with one window, and the model's log odds that such a round is heads.
-data Group { recent: Window, rounds: F64, is_heads: Bool, log_odds: F64 = 0.0 }
+// The rounds that ended with one window, and the model's log odds that such a round is heads. Once
+// the groups are split by an echo, `echoed` is the side that it calls for.
+data Group {
+  recent: Window,
+  echoed: Side? = none,
+  rounds: Int,
+  is_heads: Bool,
+  log_odds: F64 = 0.0,
+}
+
+fn Pattern.calls_for(self, group: Group) -> Side? {
+  match self {
+    :cued(cued) => cued.calls_for(group.recent)
+    :echo(_) => group.echoed
+  }
+}
 
 // A habit to try. `cost` is the evidence that's discounted for being one of many such habits.
 data Candidate { habit: Habit, cost: F64 }
@@ -76,46 +90,14 @@ fn cost_among(habits: Int) -> F64 { 2.0 * F64(habits).ln() }
 pub fn find_habits(counted: Tally) -> List<Finding> {
   claim every finding in result { finding.is_true_of(counted.game) }
 
-  cued = cued_habits(counted)
-  echo = best_echo(counted) else return cued
-
-  // An echo that's no stronger than a short habit may only be that habit's shadow.
-  if cued.any(finding => strength(finding.figures) >= strength(echo.figures)) { return cued }
-  [echo] + cued.filter(finding => not finding.could_be_luck).first_items(most_habits - 1)
-}
-
-// The square of how many standard deviations a habit is from a fair coin.
-fn strength(figures: Figures) -> F64 {
-  (2.0 * F64(figures.followed) - F64(figures.chances)).powi(2) / F64(figures.chances)
-}
-
-// A lag of 1 is left out, since that's the habit of keeping the same side.
-fn best_echo(counted: Tally) -> Finding? {
-  claim if result is some(finding) { finding.is_true_of(counted.game) }
-
-  var best: Finding? = none, to_beat = firm_evidence + cost_among(echoes.longest_lag - 1)
-  for lag in 2..=echoes.longest_lag {
-    figures = counted.echoes.figures(lag)
-    if F64(figures.followed) <= (0.5 + smallest_effect) * F64(figures.chances) { continue }
-    if strength(figures) > to_beat {
-      best = Finding { pattern: :echo(lag), figures, could_be_luck: false }
-      to_beat = strength(figures)
-    }
-  }
-
-  best
-}
-
-fn cued_habits(counted: Tally) -> List<Finding> {
-  claim every finding in result { finding.is_true_of(counted.game) }
-
-  var groups = groups_of(counted), known = List<Habit>(), findings = List<Finding>()
+  var groups = groups_of(counted), known = List<Pattern>(), findings = List<Finding>()
   while known.size < most_habits {
-    (best, evidence) = best_candidate(groups, known) else break
+    (best, evidence) = best_pattern(counted, groups, known) else break
     could_be_luck = evidence < firm_evidence
     if could_be_luck and not findings.is_empty() { break }
-    findings.push(Finding { pattern: :cued(best), figures: counted.figures(best), could_be_luck })
+    findings.push(Finding { pattern: best, figures: best.figures(counted), could_be_luck })
     if could_be_luck { break }
+    if best is :echo(lag) { groups = split_by_echo(counted, groups, lag) }
     known.push(best)
     fit(edit groups, known)
   }
@@ -123,42 +105,79 @@ fn cued_habits(counted: Tally) -> List<Finding> {
   findings
 }
 
+fn Pattern.figures(self, counted: Tally) -> Figures {
+  claim every figure: Figure {
+    recount.quoted(result, figure) == @recount(counted.game, figure)
+  }
+
+  match self {
+    :cued(cued) => counted.figures(cued)
+    :echo(lag) => counted.echoes.figures(lag)
+  }
+}
+
 fn groups_of(counted: Tally) -> List<Group> {
   var groups = List<Group>()
   for recent in 1..window.count {
     if counted.counts[recent] > 0 and window.round_at(recent, 0) is some(latest) {
-      groups.push(Group {
-        recent,
-        rounds: F64(counted.counts[recent]),
-        is_heads: latest.move is :heads,
-      })
+      groups.push(Group { recent, rounds: counted.counts[recent], is_heads: latest.move is :heads })
     }
   }
 
   groups
 }
 
-// Returns the habit with the most evidence, facing the way that the player leans.
-fn best_candidate(groups: [Group], known: [Habit]) -> (Habit, F64)? {
-  var best: (Habit, F64)? = none, to_beat = hint_evidence
-  for candidate in candidates {
-    trial = compare(groups, candidate.habit)
-    if trial.chances == 0.0 { continue }
-    over_model = trial.followed - trial.expected
-    over_coin = trial.followed - trial.chances / 2.0
+// Divides each window's rounds by the move from `lag` rounds before.
+fn split_by_echo(counted: Tally, groups: [Group], lag: Lag) -> List<Group> {
+  var parts = List<Group>()
+  for group in groups {
+    heads = counted.overlaps.count_after_heads(group.recent, lag)
+    early = counted.overlaps.count_too_early(group.recent, lag)
+    tails = group.rounds - heads - early
+    if heads > 0 { parts.push(Group { ..group, echoed: :heads, rounds: heads }) }
+    if tails > 0 { parts.push(Group { ..group, echoed: :tails, rounds: tails }) }
+    if early > 0 { parts.push(Group { ..group, rounds: early }) }
+  }
 
-    // The figures are quoted by themselves, so they have to stand out against a fair coin too.
-    if over_model * over_coin <= 0.0 { continue }
-    if min(over_model.abs(), over_coin.abs()) < smallest_effect * trial.chances { continue }
-    surprise = min(over_model.powi(2) / trial.variance, over_coin.powi(2) / (trial.chances / 4.0))
+  parts
+}
 
-    action = candidate.habit.action
-    leaning = Habit {
-      ..candidate.habit,
-      action: if over_coin > 0.0 { action } else { action.opposite() },
+// The tally doesn't say how two echoes overlap, so the model can know only one.
+fn best_pattern(counted: Tally, groups: [Group], known: [Pattern]) -> (Pattern, F64)? {
+  cued = best_cued(groups, known)
+  if known.any(pattern => pattern is :echo(_)) { return cued }
+  (lag, evidence) = best_echo(counted, groups) else return cued
+  if cued is some((_, to_beat)) and evidence <= to_beat { return cued }
+  (:echo(lag), evidence)
+}
+
+// An echo is never a hint. A lag of 1 is left out, since that's the habit of keeping the same side.
+fn best_echo(counted: Tally, groups: [Group]) -> (Lag, F64)? {
+  var best: (Lag, F64)? = none, to_beat = firm_evidence
+  for lag in 2..=echoes.longest_lag {
+    trial = compare(split_by_echo(counted, groups, lag), :echo(lag))
+    evidence = trial.surprise() - cost_among(echoes.longest_lag - 1)
+    if evidence > to_beat and trial.over_coin() > 0.0 {
+      best = (lag, evidence)
+      to_beat = evidence
     }
+  }
 
-    evidence = surprise - candidate.cost
+  best
+}
+
+// Returns the cued habit with the most evidence, facing the way that the player leans.
+fn best_cued(groups: [Group], known: [Pattern]) -> (Pattern, F64)? {
+  var best: (Pattern, F64)? = none, to_beat = hint_evidence
+  for candidate in candidates {
+    trial = compare(groups, :cued(candidate.habit))
+    action = candidate.habit.action
+    leaning = Pattern.cued(Habit {
+      ..candidate.habit,
+      action: if trial.over_coin() > 0.0 { action } else { action.opposite() },
+    })
+
+    evidence = trial.surprise() - candidate.cost
     if evidence > to_beat and not known.has(leaning) {
       best = (leaning, evidence)
       to_beat = evidence
@@ -172,15 +191,27 @@ fn best_candidate(groups: [Group], known: [Habit]) -> (Habit, F64)? {
 // that a model that's all but certain can still be divided by.
 data Trial { chances: F64 = 0.0, followed: F64 = 0.0, expected: F64 = 0.0, variance: F64 = 0.01 }
 
-fn compare(groups: [Group], tried: Habit) -> Trial {
+fn Trial.over_coin(self) -> F64 { @followed - @chances / 2.0 }
+
+// The square of how many standard deviations a habit is from the model. Its figures are quoted by
+// themselves, so they have to stand out against a fair coin too.
+fn Trial.surprise(self) -> F64 {
+  (over_model, over_coin) = (@followed - @expected, @over_coin())
+  if over_model * over_coin <= 0.0 { return 0.0 }
+  if min(over_model.abs(), over_coin.abs()) < smallest_effect * @chances { return 0.0 }
+  min(over_model.powi(2) / @variance, over_coin.powi(2) / (@chances / 4.0))
+}
+
+fn compare(groups: [Group], tried: Pattern) -> Trial {
   var trial = Trial {}
   for group in groups {
-    side = tried.calls_for(group.recent) else continue
+    side = tried.calls_for(group) else continue
     chance = 1.0 / (1.0 + (if side is :heads { -group.log_odds } else { group.log_odds }).exp())
-    trial.chances += group.rounds
-    if group.is_heads == (side is :heads) { trial.followed += group.rounds }
-    trial.expected += group.rounds * chance
-    trial.variance += group.rounds * chance * (1.0 - chance)
+    rounds = F64(group.rounds)
+    trial.chances += rounds
+    if group.is_heads == (side is :heads) { trial.followed += rounds }
+    trial.expected += rounds * chance
+    trial.variance += rounds * chance * (1.0 - chance)
   }
 
   trial
@@ -188,13 +219,13 @@ fn compare(groups: [Group], tried: Habit) -> Trial {
 
 // Moves the model toward expecting each habit as often as it was followed. This is logistic
 // regression by Newton's method, a habit at a time, with steps that are too short to overshoot.
-fn fit(edit groups: [Group], known: [Habit]) {
+fn fit(edit groups: [Group], known: [Pattern]) {
   for _ in 0..12 {
     for fitted in known {
       trial = compare(groups, fitted)
       step = ((trial.followed - trial.expected) / trial.variance).clamp(-1.0, 1.0)
       for edit group in groups {
-        side = fitted.calls_for(group.recent) else continue
+        side = fitted.calls_for(group) else continue
         group.log_odds += if side is :heads { step } else { -step }
       }
     }

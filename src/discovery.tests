@@ -68,8 +68,12 @@ test "an opponent that only copies an earlier move is told of no other habit" {
 }
 
 test "a short echo isn't told again in other words" {
-  expect firm_habits_of(game_with([Planted { pattern: :echo(2), odds: 5.0 }], 2000, 1))
-    == [:echo(2)]
+  habits = [Planted { pattern: :echo(2), odds: 5.0 }]
+  expect firm_habits_of(game_with(habits, 2000, each(2..=5))) == [:echo(2)]
+
+  // With this seed the dice themselves favor heads after a loss, by 3.3 standard deviations.
+  expect firm_habits_of(game_with(habits, 2000, 1))
+    == [:echo(2), :cued(Habit { cue: [:lost], action: :play(:heads) })]
 }
 
 test "an echo is found beside a stronger habit" {
