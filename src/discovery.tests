@@ -45,6 +45,18 @@ fn toss(edit dice: random.Rng, chance_of_heads: F64) -> Side {
   if dice.chance(chance_of_heads) { :heads } else { :tails }
 }
 
+// A player who loops a tune, and now and then plays the wrong side.
+fn looping(tune: [Side], slips: F64, rounds: Int, seed: Int) -> List<Round> {
+  var dice = random.new(seed)
+  List.filled_by(rounds, at => {
+    side = tune[at % tune.size]
+    Round {
+      move: if dice.chance(slips) { side.opposite() } else { side },
+      guess: toss(edit dice, 0.5),
+    }
+  })
+}
+
 fn firm_habits_of(played: [Round]) -> List<Pattern> { firm_habits(find_habits(tally_of(played))) }
 
 test "a planted habit is found, without its shadows" {
@@ -61,6 +73,11 @@ test "a planted habit is found, without its shadows" {
 test "a long loop is found by its length" {
   expect firm_habits(findings_for(:echo, 2000, 1))[0] == :echo(10)
   expect firm_habits(findings_for(:drummer, 2000, 1))[0] == :echo(23)
+}
+
+test "a loop of seven with slips isn't told as one of 14, 21 or 28" {
+  tune = game_of("hhthttt").map(round => round.move)
+  expect firm_habits_of(looping(tune, 0.05, 2000, each(1..=4)))[0] == :echo(7)
 }
 
 test "an opponent that only copies an earlier move is told of no other habit" {
