@@ -80,6 +80,24 @@ test "a loop of seven with slips isn't told as one of 14, 21 or 28" {
   expect firm_habits_of(looping(tune, 0.05, 2000, each(1..=4)))[0] == :echo(7)
 }
 
+fn shortest_period(tune: [Side]) -> Int {
+  for shift in 1..tune.size {
+    if tune[shift..] + tune[..shift] == tune { return shift }
+  }
+
+  tune.size
+}
+
+// A tune whose halves differ in one move mustn't be taken for a loop of half its length.
+test "any loop is told by its own length, with slips or without" {
+  (length, slips, has_twist) = (each(3..=16), each(0.0, 0.1), each(false, true))
+  var dice = random.new(length), tune = List.filled_by(length, i => Side.all[i % 2])
+  dice.shuffle(edit tune)
+  while shortest_period(tune) == 2 { dice.shuffle(edit tune) }  // That's just switching.
+  if has_twist { tune = tune + [tune[0].opposite()] + tune[1..] }
+  expect firm_habits_of(looping(tune, slips, 1000, length))[0] == :echo(shortest_period(tune))
+}
+
 test "an opponent that only copies an earlier move is told of no other habit" {
   expect firm_habits(findings_for(:echo, 2000, each(1..=3))) == [:echo(10)]
 }
