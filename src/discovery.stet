@@ -153,14 +153,20 @@ fn best_pattern(counted: Tally, groups: [Group], known: [Pattern]) -> (Pattern, 
 
 // An echo is never a hint. A lag of 1 is left out, since that's the habit of keeping the same side.
 fn best_echo(counted: Tally, groups: [Group]) -> (Lag, F64)? {
-  var best: (Lag, F64)? = none, to_beat = firm_evidence
+  var best: (Lag, F64)? = none, to_beat = firm_evidence, best_trial = Trial {}
   for lag in 2..=echoes.longest_lag {
     trial = compare(split_by_echo(counted, groups, lag), :echo(lag))
     evidence = trial.surprise() - cost_among(echoes.longest_lag - 1)
-    if evidence > to_beat and trial.over_coin() > 0.0 {
-      best = (lag, evidence)
-      to_beat = evidence
+    if evidence <= to_beat or trial.over_coin() < 0.0 { continue }
+
+    // A loop shows equally at each multiple of its length.
+    if best is some((length, _)) and lag % length == 0 and not trial.clearly_beats(best_trial) {
+      continue
     }
+
+    best = (lag, evidence)
+    to_beat = evidence
+    best_trial = trial
   }
 
   best
@@ -200,6 +206,15 @@ fn Trial.surprise(self) -> F64 {
   if over_model * over_coin <= 0.0 { return 0.0 }
   if min(over_model.abs(), over_coin.abs()) < smallest_effect * @chances { return 0.0 }
   min(over_model.powi(2) / @variance, over_coin.powi(2) / (@chances / 4.0))
+}
+
+// Whether an echo's share of its chances is further above the model's than a shorter echo's is, by
+// over three standard deviations. The deviation is that of a loop, whose slips cost both alike.
+fn Trial.clearly_beats(self, shorter: Trial) -> Bool {
+  lead =
+    (@followed - @expected) / @chances - (shorter.followed - shorter.expected) / shorter.chances
+  deviation = (1.0 - shorter.followed / shorter.chances) * (2.0 / @chances).sqrt()
+  lead > 3.0 * deviation
 }
 
 fn compare(groups: [Group], tried: Pattern) -> Trial {

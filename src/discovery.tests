@@ -95,7 +95,7 @@ test "any loop is told by its own length, with slips or without" {
   dice.shuffle(edit tune)
   while shortest_period(tune) == 2 { dice.shuffle(edit tune) }  // That's just switching.
   if has_twist { tune = tune + [tune[0].opposite()] + tune[1..] }
-  expect firm_habits_of(looping(tune, slips, 1000, length))[0] == :echo(shortest_period(tune))
+  expect firm_habits_of(looping(tune, slips, 3000, length))[0] == :echo(shortest_period(tune))
 }
 
 test "an opponent that only copies an earlier move is told of no other habit" {
