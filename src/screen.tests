@@ -22,6 +22,22 @@ test "the screen is the same whichever guess is sealed" {
   for seed in 0..8 { expect screen_after("", seed: seed) == screen_after("") }
 }
 
+test "later on, games with the same score and recent rounds look alike, whichever guess is sealed" {
+  var screens = Map<Side, Text>(), recent = game_of(each("hTtH", "HtTh"))
+  for moves in 0..16 {
+    var current = Game.new(1, 64), session = ui.Session.new((80, 24))
+    for at in 0..4 { _ = current.play(Side.all[(moves >> at) & 1]) }
+    if current.tally.caught != 2 { continue }
+    shown = session.render((edit provider) => with ui.View = edit provider {
+      view(edit current, edit recent)
+    })
+
+    screens[current.reader.guess] = shown.text()
+  }
+
+  expect screens[:heads] == screens[:tails]
+}
+
 test "arrows and capitals are moves, and other keys and pastes aren't" {
   expect screen_after("\x1b[D\x1b[CHT") == screen_after("htht")
   expect screen_after("x \r\x1b[A\x1b[200~hhh\x1b[201~") == screen_after("")
