@@ -6,6 +6,13 @@
 - SPEC.md says that the counts live in the table. For speed, those of short histories are held in a
   write-back cache in front of it. The table still has every entry, and decides each collision and
   eviction, so no guess differs. I took that to be within the spec, whose slot layout is open.
+- SPEC.md doesn't say how sure a habit has to be. A fair coin is told of a certain one in about one
+  100-round game in 30, and at worst, near 5,000 rounds, in one in 16. A higher bar would make that
+  rarer, and would miss more real habits in short games.
+- Should the report look for playing the opposite of the move from several rounds before? It doesn't.
+  Such a player is told of its side effects, such as copying the move from twice as far back.
+- Should the screen adapt to a small terminal? It needs 61 columns and 15 rows. A narrower one cuts
+  off the latest rounds and the reader's score, and a shorter one can lose the prompt.
 
 ## Rules that must always hold
 1. The reader doesn't cheat: its guess is fixed before I choose, and my choice can't change it.
@@ -19,10 +26,10 @@
 
 ## Other rules
 - The report looks for cues of up to four rounds, and for copying the move of 2 to 32 rounds before.
-  It gives at most five habits, and leaves out one that's explained by those above it or that's
-  within two points of even.
-- If no habit is certain, the report may give one hint, and says that it could be luck. A fair coin
-  is told of a certain habit in at most about one game in 20.
+  It gives at most five habits, of which at most one is about copying, and leaves out one that's
+  explained by those above it or that's within two points of even.
+- A loop is told by its length, and by a multiple of that only if it fits clearly better.
+- If no habit is certain, the report may give one hint, and says that it could be luck.
 - A habit's chances are all the rounds that follow its whole cue, even if they overlap. The first
   round is neither a repeat nor a switch.
 - Percentages are rounded half up: to a whole number, or to a tenth if they're out of 1,000 or more.
@@ -31,7 +38,8 @@
 - A game has no set length, and nothing is saved. Esc ends it as q does. Ctrl-C on the screen also
   prints the report, and exits with 130.
 - The screen is used only if both input and output are terminals. Otherwise moves are the letters H
-  and T in either case, and whitespace is skipped. Any other byte ends the run with its line and
-  column, exit code 1 and no report. A bad command line exits with 2.
+  and T in either case, and spaces, tabs, form feeds and line ends are skipped. Any other byte, even
+  of a byte-order mark, ends the run with its line and column, exit code 1 and no report. A bad
+  command line exits with 2.
 - The league prints its rows in order, a few at a time, as each group of games ends. Its results
   don't depend on the number of cores.

@@ -14,7 +14,7 @@ import ./window { Window }
 const most_habits = 5
 
 // The evidence that a habit needs to be mentioned, and to be more than luck. Fair coins pass the
-// second in about one game in 25.
+// second in about one 100-round game in 30, and at worst, near 5,000 rounds, in one in 16.
 const hint_evidence = 3.0
 const firm_evidence = 8.0
 

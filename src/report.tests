@@ -9,7 +9,7 @@ fn played(tune: Str, rounds: Int) -> Game {
   current
 }
 
-// The evidence is even in the first two rounds, and with this seed both tosses miss.
+// With this seed the reader misses the first two rounds, before it has seen the habit.
 test "a whole report" {
   expect describe(played("HT", 40), "you") == """
     The reader guessed 38 of 40 rounds (95%).
