@@ -1,14 +1,6 @@
 # Notes
 
 ## Open questions
-- SPEC.md doesn't say who wins a round. Here the reader wins when its guess matches, so "a loss" in
-  the report always means a round in which the player was guessed.
-- SPEC.md says that the counts live in the table. For speed, those of short histories are held in a
-  write-back cache in front of it. The table still has every entry, and decides each collision and
-  eviction, so no guess differs. I took that to be within the spec, whose slot layout is open.
-- SPEC.md doesn't say how sure a habit has to be. A fair coin is told of a certain one in about one
-  100-round game in 30, and at worst, near 5,000 rounds, in one in 16. A higher bar would make that
-  rarer, and would miss more real habits in short games.
 - Should the report look for playing the opposite of the move from several rounds before? It doesn't.
   Such a player is told of its side effects, such as copying the move from twice as far back.
 - Should the screen adapt to a small terminal? It needs 61 columns and 15 rows. A narrower one cuts
@@ -25,6 +17,11 @@
    wins about half the rounds, and luck is seldom passed off as a habit.
 
 ## Other rules
+- The reader wins a round when its guess matches. A win or a loss in the report is the player's.
+- Counts may be cached in front of the table, so long as the cache's size is fixed and it changes no
+  count, collision or eviction.
+- The bar for a certain habit is low enough for the short games that people play. So a fair coin is
+  told of one in about one 100-round game in 30, and at worst, near 5,000 rounds, in one in 16.
 - The report looks for cues of up to four rounds, and for copying the move of 2 to 32 rounds before.
   It gives at most five habits, of which at most one is about copying, and leaves out one that's
   explained by those above it or that's within two points of even.
