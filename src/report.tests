@@ -1,4 +1,5 @@
 import ./games { game_of, tally_of }
+import ./round { Side }
 
 fn played(tune: Str, rounds: Int) -> Game {
   var current = Game.new(1, 64)
@@ -49,4 +50,138 @@ test "of 100 rounds, 40 to 60 could be luck" {
     caught => verdict(tally_of(game_of("h".repeat(caught) + "H".repeat(100 - caught))))
   )
   expect verdicts == [:escaped, :undecided, :undecided, :read]
+}
+
+// What `play --quiet --seed 1` prints for these letters.
+fn report_on(letters: Str) -> Text {
+  var current = Game.new(1)
+  for letter in letters.chars {
+    if Side.from_letter(letter) is some(move) { _ = current.play(move) }
+  }
+
+  describe(current, "you")
+}
+
+test "the opposite of 3 rounds before is told, without its side effects" {
+  moves = """
+    TTHHHTTTHHHTTTHHHTTTHHHTTTHHHTTTHHHHTTTHTHTHTHTHTH
+    THHHTTTHHHTTTHHHTTTHHHTTTTHHHTTTHHHTTTHHHTTTHHHHTT
+    THHHTTTHHHTTHHHTTHHHTTTHTTTHHHTTHHHTTTHHHHTTTHHHTT
+    THTHTHTHTHTHTHTHTHTTTHTHTHTHTHTHTHTHHHTTTHHHTTTHHT
+    TTHHHTTTHHHTTTHHHHTTTHHHTHTHHHTTTHHHTHTHTHTHTHTHHT
+    TTHHHHTTTHHHTTTHTHTHTHTTTHHHTTTHTHTTTHHTTTHHHTTTHH
+    """
+  expect report_on(moves) == """
+    The reader guessed 266 of 300 rounds (89%).
+    That's more than luck.
+    It put most trust in the heads and tails of the last 3 rounds.
+
+    The most telling habit:
+
+    1. Overall, you played the opposite side to 3 rounds before.
+       ██████████████████░░ 269 of 297 times (91%)
+       The reader saw 264 of those coming.
+    """
+}
+
+test "the opposite of 7 rounds before isn't told as the same as 14" {
+  moves = """
+    TTHTTTTHHTHHHTTTHTTTTTHTHHHHHTHTHTTHHTHTHHTTHHHTTH
+    HHTTHHTTTHHTTHHTTTHHTHHHTTTHHHTHHHTTTHTTTHHHTHHHTT
+    """
+  expect report_on(moves) == """
+    The reader guessed 50 of 100 rounds (50%).
+    A tossed coin might have done the same.
+
+    The most telling habit:
+
+    1. Overall, you played the opposite side to 7 rounds before.
+       █████████████████░░░ 81 of 93 times (87%)
+       The reader saw 42 of those coming.
+    """
+}
+
+test "the opposite of 32 rounds before is told, though the reader missed it" {
+  moves = """
+    TTHTTTTTTHHTHHTHTHHTTHTTTHTTTHHHHHTHTHHHHTTHTTHTTT
+    THHTHHHTHHHTTTTTHTHTTHTHHTHHTHHHHTTHTTTHTTTTHHHHTH
+    THHTHTTHHTHTTHTHHTHHTHHHHHTTHTHTHTTHTTHTTHTHHTHTHH
+    TTHTTTTTHHTHTHTTHTTHTHHTHTTHTHTTTHTHHHHHTTHTHHHHTH
+    """
+  expect report_on(moves) == """
+    The reader guessed 107 of 200 rounds (54%).
+    A tossed coin might have done the same.
+
+    The most telling habit:
+
+    1. Overall, you played the opposite side to 32 rounds before.
+       ██████████████████░░ 153 of 168 times (91%)
+       The reader saw 86 of those coming.
+    """
+}
+
+test "a loop whose second half is the opposite of its first is told by that half" {
+  expect report_on("HHTT".repeat(25)) == """
+    The reader guessed 96 of 100 rounds (96%).
+    That's more than luck.
+    It put most trust in the switches and wins of the last round.
+
+    The most telling habit:
+
+    1. Overall, you played the opposite side to 2 rounds before.
+       ████████████████████ 98 of 98 times (100%)
+       The reader saw 95 of those coming.
+    """
+
+  expect report_on("HHHTTT".repeat(10)) == """
+    The reader guessed 56 of 60 rounds (93%).
+    That's more than luck.
+    It put most trust in the switches and wins of the last 2 rounds.
+
+    The most telling habit:
+
+    1. Overall, you played the opposite side to 3 rounds before.
+       ████████████████████ 57 of 57 times (100%)
+       The reader saw 54 of those coming.
+    """
+}
+
+test "the opposite of the last move is told as switching" {
+  expect report_on("HT".repeat(30)) == """
+    The reader guessed 58 of 60 rounds (97%).
+    That's more than luck.
+    It put most trust in the balance of switches and repeats.
+
+    The most telling habit:
+
+    1. Overall, you switched sides.
+       ████████████████████ 59 of 59 times (100%)
+       The reader saw 58 of those coming.
+    """
+}
+
+test "any other loop is told by its whole length" {
+  expect report_on("HHTHTT".repeat(15)) == """
+    The reader guessed 84 of 90 rounds (93%).
+    That's more than luck.
+    It put most trust in the heads and tails of the last 3 rounds.
+
+    The most telling habit:
+
+    1. Overall, you played the same side as 6 rounds before.
+       ████████████████████ 84 of 84 times (100%)
+       The reader saw 83 of those coming.
+    """
+
+  expect report_on("HHTHTTT".repeat(14)) == """
+    The reader guessed 91 of 98 rounds (93%).
+    That's more than luck.
+    It put most trust in the heads and tails of the last 3 rounds.
+
+    The most telling habit:
+
+    1. Overall, you played the same side as 7 rounds before.
+       ████████████████████ 91 of 91 times (100%)
+       The reader saw 90 of those coming.
+    """
 }
