@@ -1,4 +1,6 @@
+import random
 import ./games { game_of, tally_of }
+import ./habit { Figures }
 import ./round { Side }
 
 fn played(tune: Str, rounds: Int) -> Game {
@@ -184,4 +186,38 @@ test "any other loop is told by its whole length" {
        ████████████████████ 91 of 91 times (100%)
        The reader saw 90 of those coming.
     """
+}
+
+// Plays a game that mostly goes by the move from `lag` rounds before. Returns it, with that habit's
+// figures as they were counted along the way.
+fn looking_back(lag: Int, is_opposite: Bool, rounds: Int) -> (Game, Figures) {
+  var dice = random.new(lag), current = Game.new(1, 64), moves = List<Side>(), figures = Figures {}
+  for at in 0..rounds {
+    called = moves.get(at - lag).map(side => if is_opposite { side.opposite() } else { side })
+    move = if called is some(side) and dice.chance(0.7) { side } else { Side.all[dice.below(2)] }
+    round = current.play(move)
+    moves.push(move)
+    figures.chances += Int(called is not none)
+    figures.followed += Int(called == move)
+    figures.caught += Int(called == move and round.guess == move)
+  }
+
+  (current, figures)
+}
+
+// Luck adds a habit to about one game in 20, so four of these 31 may have a second.
+test "whoever goes by an earlier move is told which and how, with true figures and little else" {
+  (is_opposite, words) = each((false, "the same side as"), (true, "the opposite side to"))
+  var told_more = List<Int>()
+  for lag in 2..=32 {
+    (finished, figures) = looking_back(lag, is_opposite, 600)
+    lines = habit_lines(finished.tally, "it")
+    expect lines[3] == "1. Overall, it played {words} {lag} rounds before."
+    expect lines[4].contains(" {figures.followed} of {figures.chances} times ")
+    expect lines[5] == "   The reader saw {figures.caught} of those coming."
+    expect lines.count(line => line.contains("rounds before")) == 1
+    if lines.size > 6 { told_more.push(lag) }
+  }
+
+  expect told_more.size <= 4
 }
