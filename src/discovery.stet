@@ -28,7 +28,7 @@ pub data Finding { pattern: Pattern, figures: Figures, could_be_luck: Bool }
 pub spec fn Pattern.recount(self, game: [Round], figure: Figure) -> Int {
   match self {
     :cued(cued) => recount.of_habit(game, cued, figure)
-    :echo(lag) => recount.of_echo(game, lag, figure)
+    :echo(lag) => recount.of_echo(game, lag, :same, figure)
   }
 }
 
@@ -112,7 +112,7 @@ fn Pattern.figures(self, counted: Tally) -> Figures {
 
   match self {
     :cued(cued) => counted.figures(cued)
-    :echo(lag) => counted.echoes.figures(lag)
+    :echo(lag) => counted.echoes.figures(lag, :same)
   }
 }
 

@@ -175,7 +175,7 @@ test "each finding is new, was mostly followed, and has the tally's figures" (
   for finding in findings {
     expect finding.figures == match finding.pattern {
       :cued(cued) => counted.figures(cued)
-      :echo(lag) => counted.echoes.figures(lag)
+      :echo(lag) => counted.echoes.figures(lag, :same)
     }
 
     expect 2 * finding.figures.followed > finding.figures.chances

@@ -1,5 +1,5 @@
-// Exact counts of how often the player copied their own move from some rounds before. They show
-// loops and rhythms that are too long for a window.
+// Exact counts of how often the player copied their own move from some rounds before, or played its
+// opposite. They show loops and rhythms that are too long for a window.
 part proofs/echoes
 
 import ./habit { Figures }
@@ -11,13 +11,19 @@ pub const longest_lag = 32
 
 pub type Lag = Int where 1 <= it <= longest_lag
 
+// How a move compares with the earlier one that it echoes.
+pub type Relation = same | opposite
+
 // Item i of each array is for a lag of i + 1.
 pub type Echoes {
   rounds: Size = 0,
   // The code of each earlier move, or 0 if the game hadn't begun.
   earlier: [u8; longest_lag] = [0; longest_lag],
+  // The rounds that copied the earlier move, and those of them that the reader guessed.
   followed: [Int; longest_lag] = [0; longest_lag],
   caught: [Int; longest_lag] = [0; longest_lag],
+  // Every other chance was the opposite, so only the guessed ones need counting.
+  caught_opposite: [Int; longest_lag] = [0; longest_lag],
   pub readonly game: ProofOnly<List<Round>> = proof_only([]),
 }
   claim @rounds == @game.size
@@ -25,9 +31,9 @@ pub type Echoes {
     @earlier[i] == if i < @game.size { code_of(@game[@game.size - 1 - i].move) } else { 0 }
   }
   claim every i in 0..longest_lag {
-    recount.of_echo(@game, i + 1, :chances) == max(@rounds - i - 1, 0)
-      and recount.of_echo(@game, i + 1, :followed) == @followed[i]
-      and recount.of_echo(@game, i + 1, :caught) == @caught[i]
+    recount.of_echo(@game, i + 1, :same, :followed) == @followed[i]
+      and recount.of_echo(@game, i + 1, :same, :caught) == @caught[i]
+      and recount.of_echo(@game, i + 1, :opposite, :caught) == @caught_opposite[i]
   }
 
 pub fn Echoes.new() -> Echoes {
@@ -40,6 +46,7 @@ pub simd fn Echoes.add(edit self, round: Round) {
   claim @game == old @game + [round]
 
   move = code_of(round.move)
+  opposite = code_of(round.move.opposite())
   is_caught = not round.is_win()
 
   // No count is above `rounds`, so these can't wrap, and without guards the loop is vectorized.
@@ -47,6 +54,7 @@ pub simd fn Echoes.add(edit self, round: Round) {
     is_echo = @earlier[i] == move
     @followed[i] +%= Int(is_echo)
     @caught[i] +%= Int(is_echo & is_caught)
+    @caught_opposite[i] +%= Int((@earlier[i] == opposite) & is_caught)
   }
 
   @earlier.copy_items(0, 1, longest_lag - 1)
@@ -76,23 +84,34 @@ simd fn Echoes.add_run(edit self, run: [Round]) {
 
   // The codes of the run's moves with the latest first, and then the earlier ones.
   var codes = [u8(0); longest_run + longest_lag], caught_codes = [u8(0); longest_run]
+  var caught_opposite_codes = [u8(0); longest_run]
   for ago in 0..run.size {
     round = run[run.size - 1 - ago]
     codes[ago] = code_of(round.move)
     caught_codes[ago] = if round.is_win() { no_code } else { code_of(round.move) }
+    caught_opposite_codes[ago] = if round.is_win() {
+      no_code
+    } else {
+      code_of(round.move.opposite())
+    }
   }
 
   for i in 0..longest_lag { codes[run.size + i] = @earlier[i] }
 
   var followed = [u8(0); longest_lag], caught = [u8(0); longest_lag]
+  var caught_opposite = [u8(0); longest_lag]
   for ago in reverse 0..run.size {
     invariant every i in 0..longest_lag {
-      followed[i] <= run.size - ago and caught[i] <= run.size - ago
+      followed[i] <= run.size - ago
+        and caught[i] <= run.size - ago
+        and caught_opposite[i] <= run.size - ago
     }
 
     invariant every i in 0..longest_lag {
-      @followed[i] + followed[i] == count_until(whole, ago, i + 1, :followed)
-        and @caught[i] + caught[i] == count_until(whole, ago, i + 1, :caught)
+      @followed[i] + followed[i] == count_until(whole, ago, i + 1, :same, :followed)
+        and @caught[i] + caught[i] == count_until(whole, ago, i + 1, :same, :caught)
+        and @caught_opposite[i] + caught_opposite[i]
+          == count_until(whole, ago, i + 1, :opposite, :caught)
     }
 
     // A round adds to a figure just when its code matches the one from that many rounds before.
@@ -100,22 +119,20 @@ simd fn Echoes.add_run(edit self, run: [Round]) {
 
     count_matches(edit followed, codes, ago, codes[ago])
     count_matches(edit caught, codes, ago, caught_codes[ago])
+    count_matches(edit caught_opposite, codes, ago, caught_opposite_codes[ago])
   }
 
   prove every i in 0..longest_lag {
-    recount.of_echo(whole, i + 1, :chances) == max(whole.size - i - 1, 0)
-  } by {
-    all_chances(whole, i + 1)
-  }
-
-  prove every i in 0..longest_lag {
-    @followed[i] + followed[i] == recount.of_echo(whole, i + 1, :followed)
-      and @caught[i] + caught[i] == recount.of_echo(whole, i + 1, :caught)
+    @followed[i] + followed[i] == recount.of_echo(whole, i + 1, :same, :followed)
+      and @caught[i] + caught[i] == recount.of_echo(whole, i + 1, :same, :caught)
+      and @caught_opposite[i] + caught_opposite[i]
+        == recount.of_echo(whole, i + 1, :opposite, :caught)
   }
 
   for i in 0..longest_lag {
     @followed[i] +%= Int(followed[i])
     @caught[i] +%= Int(caught[i])
+    @caught_opposite[i] +%= Int(caught_opposite[i])
     @earlier[i] = codes[i]
   }
 
@@ -145,10 +162,17 @@ fn code_of(side: Side) -> u8 {
   if side is :heads { 1 } else { 2 }
 }
 
-pub fn Echoes.figures(self, lag: Lag) -> Figures {
+pub fn Echoes.figures(self, lag: Lag, relation: Relation) -> Figures {
   claim every figure: Figure {
-    recount.quoted(result, figure) == recount.of_echo(@game, lag, figure)
+    recount.quoted(result, figure) == recount.of_echo(@game, lag, relation, figure)
   }
 
-  Figures { chances: max(@rounds - lag, 0), followed: @followed[lag - 1], caught: @caught[lag - 1] }
+  proof all_chances(@game, lag, relation)
+  proof same_or_opposite(@game, lag)
+
+  (chances, copied) = (max(@rounds - lag, 0), @followed[lag - 1])
+  match relation {
+    :same => Figures { chances, followed: copied, caught: @caught[lag - 1] }
+    :opposite => Figures { chances, followed: chances - copied, caught: @caught_opposite[lag - 1] }
+  }
 }

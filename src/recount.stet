@@ -1,5 +1,6 @@
 // What a plain recount of a game is. This is only for claims, and shares no logic with the code
 // that they check.
+import ./echoes { Relation }
 import ./habit { Action, Figures, Habit, Mark }
 import ./round { Round, Side }
 
@@ -20,13 +21,22 @@ pub spec fn of_habit(game: [Round], habit: Habit, figure: Figure) -> Int {
     + Int(adds_to(figure, last, called_for(game, habit)))
 }
 
-// The same, for the habit of copying the move from `lag` rounds before.
-pub spec fn of_echo(game: [Round], lag: Int, figure: Figure) -> Int {
+// The same, for the habit of copying the move from `lag` rounds before, or playing its opposite.
+pub spec fn of_echo(game: [Round], lag: Int, relation: Relation, figure: Figure) -> Int {
   claim 0 <= result <= game.size
 
   last = game.last() else return 0
-  of_echo(game[..game.size - 1], lag, figure)
-    + Int(adds_to(figure, last, game.get(game.size - 1 - lag)?.move))
+  of_echo(game[..game.size - 1], lag, relation, figure)
+    + Int(adds_to(figure, last, echoed(game.get(game.size - 1 - lag), relation)))
+}
+
+// The side that an echo calls for, given the round that it looks back to.
+pub spec fn echoed(earlier: Round?, relation: Relation) -> Side? {
+  some(round) = earlier else return none
+  match relation {
+    :same => round.move
+    :opposite => if round.move is :heads { :tails } else { :heads }
+  }
 }
 
 // Whether a round adds to a figure, given the side that the habit called for.

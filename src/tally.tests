@@ -1,3 +1,4 @@
+import ./echoes { Relation }
 import ./games { game_of, tally_of }
 import ./habit { Mark }
 
@@ -82,6 +83,8 @@ fn is_same_tally(first: Tally, second: Tally) -> Bool {
     and first.counts == second.counts
     and first.overlaps == second.overlaps
     and every lag in 1..=echoes.longest_lag {
-      first.echoes.figures(lag) == second.echoes.figures(lag)
+      Relation.all.all(
+        relation => first.echoes.figures(lag, relation) == second.echoes.figures(lag, relation)
+      )
     }
 }
