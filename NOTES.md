@@ -1,8 +1,6 @@
 # Notes
 
 ## Open questions
-- Should the report look for playing the opposite of the move from several rounds before? It doesn't.
-  Such a player is told of its side effects, such as copying the move from twice as far back.
 - Should the screen adapt to a small terminal? It needs 61 columns and 15 rows. A narrower one cuts
   off the latest rounds and the reader's score, and a shorter one can lose the prompt.
 
@@ -22,10 +20,15 @@
   count, collision or eviction.
 - The bar for a certain habit is low enough for the short games that people play. So a fair coin is
   told of one in about one 100-round game in 30, and at worst, near 5,000 rounds, in one in 16.
-- The report looks for cues of up to four rounds, and for copying the move of 2 to 32 rounds before.
-  It gives at most five habits, of which at most one is about copying, and leaves out one that's
-  explained by those above it or that's within two points of even.
-- A loop is told by its length, and by a multiple of that only if it fits clearly better.
+- The report looks for cues of up to four rounds, and for copying the move of 2 to 32 rounds before
+  or playing its opposite. The opposite of the last move is told as switching sides.
+- It gives at most five habits, and leaves out one that's explained by those above it, or that was
+  followed less than 52% of the time.
+- Copying and playing the opposite are one kind of habit. A report has at most one of that kind, and
+  never as a hint. Its chances are all the rounds that have a round that far before them.
+- The shorter distance is told, unless a multiple of it fits clearly better. So a loop whose second
+  half is the opposite of its first is told by that half, and any other by its length. A loop that's
+  played twice or more without a slip is never told by a distance that only nearly fits.
 - If no habit is certain, the report may give one hint, and says that it could be luck.
 - A habit's chances are all the rounds that follow its whole cue, even if they overlap. The first
   round is neither a repeat nor a switch.

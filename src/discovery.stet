@@ -4,7 +4,7 @@
 // more than usual after one loss, and after three. So habits are chosen one at a time, each for
 // being the biggest surprise to a model that already knows the earlier ones. The model only chooses
 // habits. Their figures come from the tally.
-import ./echoes { Lag }
+import ./echoes { Lag, Relation }
 import ./habit { Action, Figures, Habit, Mark }
 import ./recount { Figure }
 import ./round { Round, Side }
@@ -22,13 +22,13 @@ const firm_evidence = 8.0
 // move the player's chances by this much.
 const smallest_effect = 0.02
 
-pub type Pattern = cued(Habit) | echo(Lag)
+pub type Pattern = cued(Habit) | echo(Lag, Relation)
 pub data Finding { pattern: Pattern, figures: Figures, could_be_luck: Bool }
 
 pub spec fn Pattern.recount(self, game: [Round], figure: Figure) -> Int {
   match self {
     :cued(cued) => recount.of_habit(game, cued, figure)
-    :echo(lag) => recount.of_echo(game, lag, :same, figure)
+    :echo(lag, relation) => recount.of_echo(game, lag, relation, figure)
   }
 }
 
@@ -39,10 +39,10 @@ spec fn Finding.is_true_of(self, game: [Round]) -> Bool {
 }
 
 // The rounds that ended with one window, and the model's log odds that such a round is heads. Once
-// the groups are split by an echo, `echoed` is the side that it calls for.
+// the groups are split by an echo, `earlier` is the move that it looks back to.
 data Group {
   recent: Window,
-  echoed: Side? = none,
+  earlier: Side? = none,
   rounds: Int,
   is_heads: Bool,
   log_odds: F64 = 0.0,
@@ -51,7 +51,8 @@ data Group {
 fn Pattern.calls_for(self, group: Group) -> Side? {
   match self {
     :cued(cued) => cued.calls_for(group.recent)
-    :echo(_) => group.echoed
+    :echo(_, :same) => group.earlier
+    :echo(_, :opposite) => (try group.earlier).opposite()
   }
 }
 
@@ -90,14 +91,23 @@ fn cost_among(habits: Int) -> F64 { 2.0 * F64(habits).ln() }
 pub fn find_habits(counted: Tally) -> List<Finding> {
   claim every finding in result { finding.is_true_of(counted.game) }
 
+  // Copying and playing the opposite are one kind of habit, which is told once and never as a hint.
+  claim result.count(finding => finding.pattern is :echo(_, _)) <= 1
+  claim every finding in result {
+    not (finding.pattern is :echo(_, _) and finding.could_be_luck)
+  }
+
   var groups = groups_of(counted), known = List<Pattern>(), findings = List<Finding>()
   while known.size < most_habits {
+    invariant findings.count(finding => finding.pattern is :echo(_, _))
+      <= Int(known.any(pattern => pattern is :echo(_, _)))
+
     (best, evidence) = best_pattern(counted, groups, known) else break
     could_be_luck = evidence < firm_evidence
     if could_be_luck and not findings.is_empty() { break }
     findings.push(Finding { pattern: best, figures: best.figures(counted), could_be_luck })
     if could_be_luck { break }
-    if best is :echo(lag) { groups = split_by_echo(counted, groups, lag) }
+    if best is :echo(lag, _) { groups = split_by_echo(counted, groups, lag) }
     known.push(best)
     fit(edit groups, known)
   }
@@ -112,7 +122,7 @@ fn Pattern.figures(self, counted: Tally) -> Figures {
 
   match self {
     :cued(cued) => counted.figures(cued)
-    :echo(lag) => counted.echoes.figures(lag, :same)
+    :echo(lag, relation) => counted.echoes.figures(lag, relation)
   }
 }
 
@@ -134,8 +144,14 @@ fn split_by_echo(counted: Tally, groups: [Group], lag: Lag) -> List<Group> {
     heads = counted.overlaps.count_after_heads(group.recent, lag)
     early = counted.overlaps.count_too_early(group.recent, lag)
     tails = group.rounds - heads - early
-    if heads > 0 { parts.push(Group { ..group, echoed: :heads, rounds: heads }) }
-    if tails > 0 { parts.push(Group { ..group, echoed: :tails, rounds: tails }) }
+    if heads > 0 {
+      parts.push(Group { ..group, earlier: :heads, rounds: heads })
+    }
+
+    if tails > 0 {
+      parts.push(Group { ..group, earlier: :tails, rounds: tails })
+    }
+
     if early > 0 { parts.push(Group { ..group, rounds: early }) }
   }
 
@@ -144,27 +160,49 @@ fn split_by_echo(counted: Tally, groups: [Group], lag: Lag) -> List<Group> {
 
 // The tally doesn't say how two echoes overlap, so the model can know only one.
 fn best_pattern(counted: Tally, groups: [Group], known: [Pattern]) -> (Pattern, F64)? {
+  claim if result is some((:echo(_, _), evidence)) {
+    evidence > firm_evidence and not known.any(pattern => pattern is :echo(_, _))
+  }
+
   cued = best_cued(groups, known)
-  if known.any(pattern => pattern is :echo(_)) { return cued }
-  (lag, evidence) = best_echo(counted, groups) else return cued
+  if known.any(pattern => pattern is :echo(_, _)) { return cued }
+  (echo, evidence) = best_echo(counted, groups) else return cued
   if cued is some((_, to_beat)) and evidence <= to_beat { return cued }
-  (:echo(lag), evidence)
+  (echo, evidence)
 }
 
-// An echo is never a hint. A lag of 1 is left out, since that's the habit of keeping the same side.
-fn best_echo(counted: Tally, groups: [Group]) -> (Lag, F64)? {
-  var best: (Lag, F64)? = none, to_beat = firm_evidence, best_trial = Trial {}
-  for lag in 2..=echoes.longest_lag {
-    trial = compare(split_by_echo(counted, groups, lag), :echo(lag))
-    evidence = trial.surprise() - cost_among(echoes.longest_lag - 1)
-    if evidence <= to_beat or trial.over_coin() < 0.0 { continue }
+// Returns the best echo, facing the way that the player leans. An echo is never a hint. A lag of 1
+// is left out, since that's the habit of keeping the same side or switching.
+fn best_echo(counted: Tally, groups: [Group]) -> (Pattern, F64)? {
+  claim if result is some((_, evidence)) { evidence > firm_evidence }
 
-    // A loop shows equally at each multiple of its length.
-    if best is some((length, _)) and lag % length == 0 and not trial.clearly_beats(best_trial) {
+  var best: (Pattern, F64)? = none, to_beat = firm_evidence, best_trial = Trial {}
+  for lag in 2..=echoes.longest_lag {
+    invariant to_beat >= firm_evidence
+    invariant if best is some((_, found)) { found > firm_evidence }
+
+    parts = split_by_echo(counted, groups, lag)
+    is_copied = compare(parts, :echo(lag, :same)).over_coin() > 0.0
+    leaning = Pattern.echo(lag, if is_copied { :same } else { :opposite })
+    trial = compare(parts, leaning)
+    evidence = trial.surprise() - cost_among(echoes.longest_lag - 1)
+
+    // A shorter echo that nearly fits has had more chances, so it could outweigh the loop itself.
+    if trial.is_exact_loop(lag) {
+      return if evidence > firm_evidence { (leaning, evidence) } else { none }
+    }
+
+    if not (evidence > to_beat) { continue }
+
+    // A loop shows equally at each multiple of its length, or of its half if the other half is the
+    // opposite.
+    if best is some((:echo(length, _), _))
+        and lag % length == 0
+        and not trial.clearly_beats(best_trial) {
       continue
     }
 
-    best = (lag, evidence)
+    best = (leaning, evidence)
     to_beat = evidence
     best_trial = trial
   }
@@ -174,6 +212,8 @@ fn best_echo(counted: Tally, groups: [Group]) -> (Lag, F64)? {
 
 // Returns the cued habit with the most evidence, facing the way that the player leans.
 fn best_cued(groups: [Group], known: [Pattern]) -> (Pattern, F64)? {
+  claim result is not some((:echo(_, _), _))
+
   var best: (Pattern, F64)? = none, to_beat = hint_evidence
   for candidate in candidates {
     trial = compare(groups, :cued(candidate.habit))
@@ -216,6 +256,9 @@ fn Trial.clearly_beats(self, shorter: Trial) -> Bool {
   deviation = (1.0 - shorter.followed / shorter.chances) * (2.0 / @chances).sqrt()
   lead > 3.0 * deviation
 }
+
+// Whether an echo was never missed, in a game that's at least twice as long as its lag.
+fn Trial.is_exact_loop(self, lag: Lag) -> Bool { @followed == @chances and @chances >= F64(lag) }
 
 fn compare(groups: [Group], tried: Pattern) -> Trial {
   var trial = Trial {}

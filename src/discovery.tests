@@ -25,7 +25,8 @@ fn game_with(habits: [Planted], rounds: Int, seed: Int) -> List<Round> {
     for planted in habits {
       called = match planted.pattern {
         :cued(cued) => cued.calls_for(window.push(recent, unplayed))
-        :echo(lag) => played.get(at - lag)?.move
+        :echo(lag, :same) => played.get(at - lag)?.move
+        :echo(lag, :opposite) => played.get(at - lag).map(round => round.move.opposite())
       }
 
       if called is some(side) {
@@ -71,13 +72,13 @@ test "a planted habit is found, without its shadows" {
 }
 
 test "a long loop is found by its length" {
-  expect firm_habits(findings_for(:echo, 2000, 1))[0] == :echo(10)
-  expect firm_habits(findings_for(:drummer, 2000, 1))[0] == :echo(23)
+  expect firm_habits(findings_for(:echo, 2000, 1))[0] == :echo(10, :same)
+  expect firm_habits(findings_for(:drummer, 2000, 1))[0] == :echo(23, :same)
 }
 
 test "a loop of seven with slips isn't told as one of 14, 21 or 28" {
   tune = game_of("hhthttt").map(round => round.move)
-  expect firm_habits_of(looping(tune, 0.05, 2000, each(1..=4)))[0] == :echo(7)
+  expect firm_habits_of(looping(tune, 0.05, 2000, each(1..=4)))[0] == :echo(7, :same)
 }
 
 fn shortest_period(tune: [Side]) -> Int {
@@ -88,6 +89,19 @@ fn shortest_period(tune: [Side]) -> Int {
   tune.size
 }
 
+fn flipped(tune: [Side]) -> List<Side> { tune.map(side => side.opposite()) }
+
+// The habit that describes a loop by the shortest distance.
+fn echo_of(tune: [Side]) -> Pattern {
+  length = shortest_period(tune)
+  half = length / 2
+  if tune[half..length] == flipped(tune[..half]) {
+    :echo(half, :opposite)
+  } else {
+    :echo(length, :same)
+  }
+}
+
 // A tune whose halves differ in one move mustn't be taken for a loop of half its length.
 test "any loop is told by its own length, with slips or without" {
   (length, slips, has_twist) = (each(3..=16), each(0.0, 0.1), each(false, true))
@@ -95,26 +109,79 @@ test "any loop is told by its own length, with slips or without" {
   dice.shuffle(edit tune)
   while shortest_period(tune) == 2 { dice.shuffle(edit tune) }  // That's just switching.
   if has_twist { tune = tune + [tune[0].opposite()] + tune[1..] }
-  expect firm_habits_of(looping(tune, slips, 3000, length))[0] == :echo(shortest_period(tune))
+  expect firm_habits_of(looping(tune, slips, 3000, length))[0] == echo_of(tune)
+}
+
+test "a loop is told by its half only if the other half is just the opposite, with slips or without" {
+  (half, slips, has_twist) = (each(3..=16), each(0.0, 0.1), each(false, true))
+  var dice = random.new(half)
+  var tune = List.filled_by(half, i => Side.all[Int(i >= 2 and dice.chance(0.5))])
+  tune += flipped(tune)
+  if has_twist { tune[half] = tune[0] }
+  expect firm_habits_of(looping(tune, slips, 3000, half))[0] == echo_of(tune)
+}
+
+// In these games, the opposite of 13 or 8 rounds before misses twice or once in each loop.
+test "in a short game, an exact loop isn't told as an opposite that nearly fits" {
+  (letters, length) = each(("hhthtttthhtht" + "hththhhhtthth", 26), ("hhhhhhhhh" + "tttttttt", 17))
+  tune = game_of(letters).map(round => round.move)
+  expect firm_habits_of(looping(tune, 0.0, 60, 1)).filter(pattern => pattern is :echo(_, _))
+    == [:echo(length, :same)]
+}
+
+test "whoever only switches, or only stays, is told so and not of an echo" {
+  (action, odds, seed) = (each(Action.switch, Action.stay), each(3.0, 20.0), each(1..=3))
+  planted = Planted { pattern: :cued(Habit { cue: [], action }), odds }
+
+  // In this game the dice themselves make an echo, as they do with two seeds in 1,000.
+  by_luck: List<Pattern> = if (action, odds, seed) == (:switch, 3.0, 1) {
+    [:echo(16, :opposite)]
+  } else {
+    []
+  }
+
+  expect firm_habits_of(game_with([planted], 1000, seed)) == [planted.pattern] + by_luck
+}
+
+test "of copying and playing the opposite, only the stronger is told" {
+  (stronger, weaker) = each((Relation.same, Relation.opposite), (Relation.opposite, Relation.same))
+  habits = [
+    Planted { pattern: :echo(7, weaker), odds: 2.0 },
+    Planted { pattern: :echo(12, stronger), odds: 5.0 },
+  ]
+  expect firm_habits_of(game_with(habits, 2000, 1)).filter(pattern => pattern is :echo(_, _))
+    == [:echo(12, stronger)]
+}
+
+// The first game is one round too short for the habit to be certain.
+test "playing the opposite is never a hint" {
+  tune = game_of("hhthtttt").map(round => round.move)
+  told =
+    [22, 23].map(rounds => find_habits(tally_of(looping(tune + flipped(tune), 0.0, rounds, 1))))
+  expect not told[0].any(finding => finding.pattern is :echo(_, _))
+  expect firm_habits(told[1]) == [:echo(8, :opposite)]
 }
 
 test "an opponent that only copies an earlier move is told of no other habit" {
-  expect firm_habits(findings_for(:echo, 2000, each(1..=3))) == [:echo(10)]
+  expect firm_habits(findings_for(:echo, 2000, each(1..=3))) == [:echo(10, :same)]
 }
 
 test "a short echo isn't told again in other words" {
-  habits = [Planted { pattern: :echo(2), odds: 5.0 }]
-  expect firm_habits_of(game_with(habits, 2000, each(2..=5))) == [:echo(2)]
+  habits = [Planted { pattern: :echo(2, :same), odds: 5.0 }]
+  expect firm_habits_of(game_with(habits, 2000, each(2..=5))) == [:echo(2, :same)]
 
   // With this seed the dice themselves favor heads after a loss, by 3.3 standard deviations.
   expect firm_habits_of(game_with(habits, 2000, 1))
-    == [:echo(2), :cued(Habit { cue: [:lost], action: :play(:heads) })]
+    == [:echo(2, :same), :cued(Habit { cue: [:lost], action: :play(:heads) })]
 }
 
 test "an echo is found beside a stronger habit" {
   switching = Pattern.cued(Habit { cue: [], action: :switch })
-  habits = [Planted { pattern: switching, odds: 4.0 }, Planted { pattern: :echo(10), odds: 3.0 }]
-  expect firm_habits_of(game_with(habits, 2000, 1)) == [switching, :echo(10)]
+  habits = [
+    Planted { pattern: switching, odds: 4.0 },
+    Planted { pattern: :echo(10, :same), odds: 3.0 },
+  ]
+  expect firm_habits_of(game_with(habits, 2000, 1)) == [switching, :echo(10, :same)]
 }
 
 const simple_habits: List<Habit> = [
@@ -128,13 +195,23 @@ const simple_habits: List<Habit> = [
 // Luck adds a habit to about one game in 20, so two of these 12 may be wrong.
 test "whatever the mix of a cue and an echo, the report has the player's habits and no others" {
   (cued_odds, echo_odds) = each((4.0, 1.0), (4.0, 2.0), (2.0, 4.0), (1.0, 4.0))
+  relation = each(Relation.all)
   var dice = random.new(1), wrong = List<(List<Planted>, List<Pattern>)>()
   for seed in 0..12 {
-    habits = [
-      Planted { pattern: :cued(simple_habits[dice.below(simple_habits.size)]), odds: cued_odds },
-      Planted { pattern: :echo(2 + dice.below(31)), odds: echo_odds },
+    (cued, lag) = (simple_habits[dice.below(simple_habits.size)], 2 + dice.below(31))
+    var habits = [
+      Planted { pattern: :cued(cued), odds: cued_odds },
+      Planted { pattern: :echo(lag, relation), odds: echo_odds },
     ].filter(planted => planted.odds > 1.0)
-    told = firm_habits_of(game_with(habits, 3000, seed))
+    counted = tally_of(game_with(habits, 3000, seed))
+    told = firm_habits(find_habits(counted))
+
+    // Someone who mostly plays heads may lean to the opposite, and still not play it half the time.
+    figures = counted.echoes.figures(lag, :opposite)
+    if 2 * figures.followed <= figures.chances {
+      habits.retain(planted => planted.pattern != :echo(lag, :opposite))
+    }
+
     if told.size != habits.size or habits.any(planted => not told.has(planted.pattern)) {
       wrong.push((habits, told))
     }
@@ -175,7 +252,7 @@ test "each finding is new, was mostly followed, and has the tally's figures" (
   for finding in findings {
     expect finding.figures == match finding.pattern {
       :cued(cued) => counted.figures(cued)
-      :echo(lag) => counted.echoes.figures(lag, :same)
+      :echo(lag, relation) => counted.echoes.figures(lag, relation)
     }
 
     expect 2 * finding.figures.followed > finding.figures.chances

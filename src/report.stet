@@ -95,7 +95,7 @@ spec fn quotes(first: [u8], second: [u8], chances: Int, followed: Int, caught: I
 fn title(number: Int, pattern: Pattern, player: Str) -> Text {
   match pattern {
     :cued(habit) => "{number}. {wording.sentence(habit, player)}"
-    :echo(lag) => "{number}. {wording.echo_sentence(lag, player)}"
+    :echo(lag, relation) => "{number}. {wording.echo_sentence(lag, relation, player)}"
   }
 }
 

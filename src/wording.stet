@@ -1,5 +1,6 @@
 // Puts figures and habits into words.
 import ./contexts { Context }
+import ./echoes { Relation }
 import ./habit { Action, Habit, Mark }
 import ./recount
 
@@ -26,8 +27,13 @@ pub fn sentence(told: Habit, player: Str) -> Text {
   "{opening}, {player} {action_phrase(told.action)}."
 }
 
-pub fn echo_sentence(lag: Int, player: Str) -> Text {
-  "Overall, {player} played the same side as {lag} rounds before."
+pub fn echo_sentence(lag: Int, relation: Relation, player: Str) -> Text {
+  side = match relation {
+    :same => "the same side as"
+    :opposite => "the opposite side to"
+  }
+
+  "Overall, {player} played {side} {lag} rounds before."
 }
 
 fn cue_phrase(cue: [Mark]) -> Text {

@@ -43,14 +43,20 @@ def echoing_gambler(dice, moves):
     return moves[-29] if dice.random() < 0.3 else gambler(dice, moves)
 
 
+def contrary_gambler(dice, moves):
+    return {"H": "T", "T": "H"}[moves[-32]] if dice.random() < 0.3 else gambler(dice, moves)
+
+
 def repeater(dice, moves):
     """Plays each stretch twice. That crowds the table so much that cached counts are recalled."""
     return moves[-1000] if len(moves) % 2000 >= 1000 else gambler(dice, moves)
 
 
 # The table has a million entries, and a round that's new takes nearly two of them.
-for player, rounds in [(gambler, 1_000_003), (echoing_gambler, 1_000_000), (repeater, 2_000_000)]:
+for player, rounds in [(gambler, 1_000_003), (echoing_gambler, 1_000_000), (contrary_gambler, 700_000),
+                       (repeater, 2_000_000)]:
     habits = check(*play_in_bulk(moves_of(player, rounds, 1), 1))
     print(f"recounted {habits} in {rounds:,} rounds")
     assert sum(cue != "" for cue, _ in habits) >= 2
     assert (("", "played the same side as 29 rounds before") in habits) == (player is echoing_gambler)
+    assert (("", "played the opposite side to 32 rounds before") in habits) == (player is contrary_gambler)

@@ -34,6 +34,8 @@ def recount(cue, action, moves, wins):
     phrases = cue_phrases(cue) if cue else []
     if echo := re.fullmatch(r"played the same side as (\d+) rounds before", action):
         first, follows = int(echo[1]), lambda at: moves[at] == moves[at - first]
+    elif echo := re.fullmatch(r"played the opposite side to (\d+) rounds before", action):
+        first, follows = int(echo[1]), lambda at: moves[at] != moves[at - first]
     else:
         first, follows = {
             "played heads": (0, lambda at: moves[at] == "H"),
