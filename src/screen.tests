@@ -47,6 +47,47 @@ test "only the latest rounds are shown" {
   expect screen_after("t".repeat(30) + "h".repeat(23)).contains("you     T{" H".repeat(23)}")
 }
 
+// The screen's lines, without any border or margin.
+fn bare_lines(shown: Str) -> List<Text> {
+  shown.replace("│", "").lines().map(line => "{line.trim()}")
+}
+
+const thirty_keys = "hhthttt".repeat(4) + "hh"
+
+test "a small terminal shows the latest round, the score and what to press" {
+  shown = screen_after(thirty_keys, each((40, 10), (60, 24), (80, 12)))
+  for title in ["you  ", "reader  "] {
+    expect bare_lines(shown)
+      .any(line => line.starts_with(title) and line.ends_with("H T H T T T H H"))
+  }
+
+  for words in [
+    "you 7", "reader 23", "Round 31. ", "Heads or tails?", "← heads", "→ tails", " q ",
+  ] {
+    expect shown.contains(words)
+  }
+}
+
+test "from 61 by 15 up the game is in its panel" {
+  expect screen_after(thirty_keys, each((61, 15), (80, 24), (200, 60))).trim_end() == """
+    ╭ Penny Matching Mind Reader ───────────────────────────────╮
+    │                                                           │
+    │  I guessed heads, and you played heads. An open book.     │
+    │                                                           │
+    │  you     T H H T H T T T H H T H T T T H H T H T T T H H  │
+    │  reader  H T H T H T T T H H T H T T T H H T H T T T H H  │
+    │                                                           │
+    │  score   ██████████▒▒▒▒▒▒▒▒▒▒▒▒▒▒▒▒▒▒▒▒▒▒▒▒▒▒▒▒▒▒▒▒▒▒▒▒▒  │
+    │          you 7                           reader 23 (77%)  │
+    │                                                           │
+    │  Round 31. My guess is sealed. Heads or tails?            │
+    │                                                           │
+    │  h or ← heads    t or → tails    q see your habits        │
+    │                                                           │
+    ╰───────────────────────────────────────────────────────────╯
+    """
+}
+
 test "a tiny terminal gets what fits" {
   (columns, rows) = (each(1, 10), each(1, 3))
   expect screen_after("hth", (columns, rows)).lines().all(line => line.char_count() <= columns)
