@@ -68,6 +68,54 @@ test "a small terminal shows the latest round, the score and what to press" {
   }
 }
 
+// The letters and dots in the row that has this title, each with its column.
+fn strip_of(shown: Str, title: Str) -> List<(Int, Char)> {
+  line = shown.lines().first_where(text => text.contains("{title}  ")) else return []
+  var cells = List<(Int, Char)>()
+  for column, cell in line.char_list() {
+    if cell is 'H' | 'T' | '·' { cells.push((column, cell)) }
+  }
+
+  cells
+}
+
+// These take in every size at which the layout changes.
+const sizes_from_limit: List<(Int, Int)> = (List.filled_by(24, i => 40 + i) + [80, 300]).flat_map(
+  columns => [10, 11, 12, 13, 14, 15, 16, 100].map(rows => (columns, rows))
+)
+
+test "at every size from 40 by 10 up, all that a player needs is there, and nothing is cut off" {
+  earlier_rounds = each(0, 200_000)
+  keys = each("", "hth", thirty_keys)
+  var current = Game.new(1, 64), recent = List<Round>(), session = ui.Session.new((40, 10))
+  current.play_opponent(:coin, earlier_rounds, 1)
+  session.send_keys(keys)
+  for size in sizes_from_limit {
+    session.resize(size)
+    shown = session
+      .render((edit provider) => with ui.View = edit provider { view(edit current, edit recent) })
+      .text()
+    expect not shown.contains("…")
+
+    (moves, guesses) = (strip_of(shown, "you"), strip_of(shown, "reader"))
+    expect moves.size >= 10 and moves.map(cell => cell.0) == guesses.map(cell => cell.0)
+    for ago in 0..moves.size {
+      (round, at) = (recent.get(recent.size - 1 - ago), moves.size - 1 - ago)
+      expect "{moves[at].1}" == (round?.move.letter else "·")
+      expect "{guesses[at].1}" == (round?.guess.letter else "·")
+    }
+
+    (rounds, caught) = (earlier_rounds + keys.size, current.tally.caught)
+    words = "{shown.replace("\n", " ")} "
+    expect words.contains("you {(rounds - caught).with_commas()} ")
+    expect words.contains("reader {caught.with_commas()} ")
+    expect words.contains("Round {(rounds + 1).with_commas()}. ")
+    for needed in ["Heads or tails?", "h or ← heads", "t or → tails", " q ", "habits"] {
+      expect words.contains(needed)
+    }
+  }
+}
+
 test "from 61 by 15 up the game is in its panel" {
   expect screen_after(thirty_keys, each((61, 15), (80, 24), (200, 60))).trim_end() == """
     ╭ Penny Matching Mind Reader ───────────────────────────────╮
