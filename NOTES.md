@@ -1,11 +1,11 @@
 # Notes
 
 ## Open questions
-- Should the screen adapt to a small terminal? It needs 61 columns and 15 rows. A narrower one cuts
-  off the latest rounds and the reader's score, and a shorter one can lose the prompt.
+None.
 
 ## Rules that must always hold
-1. The reader doesn't cheat: its guess is fixed before I choose, and my choice can't change it.
+1. The reader doesn't cheat: its guess is fixed before I choose, and my choice can't change it. At no
+   size does the screen give that guess away.
 2. Updating or evicting one entry of the table leaves every other entry as it was.
 3. Every figure that I'm told about my habits is what I'd get by recounting the game by hand,
    whatever collides in the table.
@@ -13,6 +13,7 @@
    of its slots fills one 64-byte cache line.
 5. If I have a simple habit, the reader profits from it and the report names it. If I have none, it
    wins about half the rounds, and luck is seldom passed off as a habit.
+6. At 40 columns by 10 rows or more, I can always see the latest round, the score and what to press.
 
 ## Other rules
 - The reader wins a round when its guess matches. A win or a loss in the report is the player's.
@@ -37,6 +38,9 @@
   the same game, and someone who runs a copy of it can win every round.
 - A game has no set length, and nothing is saved. Esc ends it as q does. Ctrl-C on the screen also
   prints the report, and exits with 130.
+- From 61 by 15 up the game is in a panel, with 24 rounds in each row. A smaller screen has no border
+  or bar, shorter words, and as many of those rounds as fit, which is 16 at 40 columns. Below 54
+  columns the game's name takes the remark's place, and below 10 rows both go, with the spacing.
 - The screen is used only if both input and output are terminals. Otherwise moves are the letters H
   and T in either case, and spaces, tabs, form feeds and line ends are skipped. Any other byte, even
   of a byte-order mark, ends the run with its line and column, exit code 1 and no report. A bad

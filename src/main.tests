@@ -1,6 +1,7 @@
 // These tests run the real main on a simulated machine.
 import tasks
-import server/scenarios { CommandResult, becomes_true, run_command, start_command }
+import extra/tui
+import server/scenarios { CommandResult, HostProcess, becomes_true, run_command, start_command }
 import ./plain { PlainReader, any_moves }
 import ./round { Side }
 
@@ -145,5 +146,30 @@ test "on a terminal each key is a round, and q or Ctrl-C ends with the report" w
     process.type_text("ht".repeat(20) + key)
     expect process.wait_for_exit(1s) == exit_code
     expect process.terminal_output().contains("The reader guessed 38 of 40 rounds (95%).")
+  })
+}
+
+// Resizes the terminal, and waits until what's drawn on it afterwards has this text.
+fn resize_and_see(process: HostProcess, columns: Int, rows: Int, expected: Str) {
+  drawn_before = process.terminal_output().size
+  process.resize(columns, rows)
+  expect becomes_true(1s, () => {
+    var pane = tui.Pane.new(columns, rows, 0)
+    _ = pane.push(process.terminal_output().bytes[drawn_before..])
+    pane.frame(0).text().contains(expected)
+  })
+}
+
+test "the screen follows a resize, and the keys work in a tiny terminal" with scenarios {
+  with_tool(() => {
+    process = start_command("--seed 1", has_terminal: true)
+    expect becomes_true(1s, () => process.terminal_output().contains("My guess is sealed"))
+    resize_and_see(process, 40, 10, "Round 1. Heads or tails?")
+    process.type_text("hhthttt".repeat(4))
+    resize_and_see(process, 80, 24, "Round 29. My guess is sealed.")
+    resize_and_see(process, 20, 4, "you     H T H T T T")
+    process.type_text("hhq")
+    expect process.wait_for_exit(1s) == 0
+    expect process.terminal_output().contains("The reader guessed 23 of 30 rounds (77%).")
   })
 }

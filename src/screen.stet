@@ -9,12 +9,22 @@ import ./round { Round, Side }
 import ./tally { Tally }
 import ./wording
 
+const game_name = "Penny Matching Mind Reader"
 const time_to_stop = 5s
 const rounds_shown = 24
 const bar_width = 2 * rounds_shown - 1
+const strip_title_columns = 7
+
+// The room that the panel takes, that any remark fits in, and that the compact screen takes with
+// its heading and spacing.
+const panel_columns = bar_width + 14
+const panel_rows = 15
+const remark_columns = 54
+const compact_rows = 10
 
 const player_style = Style { color: :green, bold: true }
 const reader_style = Style { color: :magenta, bold: true }
+const bold = Style { bold: true }
 const faint = Style { dim: true }
 
 // Plays until the player finishes or is interrupted.
@@ -43,35 +53,47 @@ fn view(edit current: Game, edit recent: List<Round>) {
     true
   })
 
-  ui.panel(
-    "Penny Matching Mind Reader",
-    width: :fixed(bar_width + 14),
-    gap: 1,
-    padding: (2, 1),
-    children: () => {
-      show_last_round(recent)
-      ui.column(() => {
-        show_strip(
-          "you",
-          recent,
-          round => (round.move, if round.is_win() { player_style } else { faint }),
-        )
-        show_strip(
-          "reader",
-          recent,
-          round => (round.guess, if round.is_win() { faint } else { reader_style }),
-        )
-      })
-
-      show_score(current.tally)
-      ui.label(
-        "Round {(current.tally.rounds + 1).with_commas()}. My guess is sealed. Heads or tails?",
-        style: Style { bold: true },
-      )
-      ui.label("h or ← heads    t or → tails    q see your habits", style: faint)
-    },
-  )
+  ui.with_size((columns, rows) => {
+    if columns >= panel_columns and rows >= panel_rows {
+      show_panel(recent, current.tally)
+    } else {
+      show_compact(recent, current.tally, columns, rows)
+    }
+  })
 }
+
+fn show_panel(recent: [Round], counted: Tally) {
+  ui.panel(game_name, width: :fixed(panel_columns), gap: 1, padding: (2, 1), children: () => {
+    show_last_round(recent)
+    show_strips(recent, rounds_shown)
+    show_score(counted)
+    ui.label("{round_name(counted)}. My guess is sealed. Heads or tails?", style: bold)
+    ui.label("h or ← heads    t or → tails    q see your habits", style: faint)
+  })
+}
+
+// This fits 40 columns by 10 rows. Each score has a row, so that a long game's figures fit too.
+fn show_compact(recent: [Round], counted: Tally, columns: Size, rows: Size) {
+  has_spare_rows = rows >= compact_rows
+  ui.column(gap: Int(has_spare_rows), children: () => {
+    if has_spare_rows {
+      if columns >= remark_columns { show_last_round(recent) } else { ui.label(game_name) }
+    }
+
+    show_strips(recent, ((columns - strip_title_columns) / 2).clamp(0, rounds_shown))
+    ui.column(() => {
+      show_pair("score", player_score(counted), "")
+      show_pair("", "", reader_score(counted))
+    })
+
+    ui.column(() => {
+      ui.label("{round_name(counted)}. Heads or tails?", style: bold)
+      ui.label("h or ← heads  t or → tails  q habits", style: faint)
+    })
+  })
+}
+
+fn round_name(counted: Tally) -> Text { "Round {(counted.rounds + 1).with_commas()}" }
 
 fn move_for(key: tui.Key) -> Side? {
   match key {
@@ -116,11 +138,30 @@ table taunt(streak: Int) -> Str {
   else  => "An open book."
 }
 
+// The player's row above the reader's, with room for this many rounds.
+fn show_strips(recent: [Round], room: Size) {
+  latest = recent.last_items(room)
+  ui.column(() => {
+    show_strip(
+      "you",
+      latest,
+      room,
+      round => (round.move, if round.is_win() { player_style } else { faint }),
+    )
+    show_strip(
+      "reader",
+      latest,
+      room,
+      round => (round.guess, if round.is_win() { faint } else { reader_style }),
+    )
+  })
+}
+
 // One row of the recent rounds, with the latest on the right.
-fn show_strip(title: Str, recent: [Round], cell: fn(Round) -> (Side, Style)) {
+fn show_strip(title: Str, recent: [Round], room: Size, cell: fn(Round) -> (Side, Style)) {
   var runs: List<Run> = [
-    Run { text: title.pad_end(7) },
-    Run { text: " ·".repeat(rounds_shown - recent.size), style: faint },
+    Run { text: title.pad_end(strip_title_columns) },
+    Run { text: " ·".repeat(room - recent.size), style: faint },
   ]
   for round in recent {
     (side, style) = cell(round)
@@ -134,18 +175,24 @@ fn show_strip(title: Str, recent: [Round], cell: fn(Round) -> (Side, Style)) {
 fn show_score(counted: Tally) {
   wins = counted.rounds - counted.caught
   filled = if counted.rounds == 0 { bar_width / 2 } else { bar_width * wins / counted.rounds }
-  left = "you {wins.with_commas()}"
+  left = player_score(counted)
+  right = reader_score(counted).pad_start(bar_width - left.size)
+  ui.column(() => {
+    show_pair("score", "█".repeat(filled), "▒".repeat(bar_width - filled))
+    show_pair("", left, right)
+  })
+}
+
+fn player_score(counted: Tally) -> Text { "you {(counted.rounds - counted.caught).with_commas()}" }
+
+fn reader_score(counted: Tally) -> Text {
   share = if counted.rounds == 0 {
     ""
   } else {
     " ({wording.percent(counted.caught, counted.rounds)})"
   }
 
-  right = "reader {counted.caught.with_commas()}{share}".pad_start(bar_width - left.size)
-  ui.column(() => {
-    show_pair("score", "█".repeat(filled), "▒".repeat(bar_width - filled))
-    show_pair("", left, right)
-  })
+  "reader {counted.caught.with_commas()}{share}"
 }
 
 fn show_pair(title: Str, player_part: Str, reader_part: Str) {

@@ -136,6 +136,24 @@ test "from 61 by 15 up the game is in its panel" {
     """
 }
 
+test "after a resize the screen is as if it had always been that size, and the game goes on" {
+  (before, after) = each(((40, 10), (80, 24)), ((80, 24), (40, 10)), ((0, 0), (60, 24)))
+  var current = Game.new(1, 64)
+  var recent = List<Round>()
+  var session = ui.Session.new(before)
+  var typed = ""
+  for (size, keys) in [(before, thirty_keys), (after, ""), (after, "t")] {
+    session.resize(size)
+    session.send_keys(keys)
+    typed.add(keys)
+    shown = session.render((edit provider) => with ui.View = edit provider {
+      view(edit current, edit recent)
+    })
+
+    expect shown.text() == screen_after(typed, size)
+  }
+}
+
 test "a tiny terminal gets what fits" {
   (columns, rows) = (each(1, 10), each(1, 3))
   expect screen_after("hth", (columns, rows)).lines().all(line => line.char_count() <= columns)
