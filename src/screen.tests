@@ -38,6 +38,36 @@ test "later on, games with the same score and recent rounds look alike, whicheve
   expect screens[:heads] == screens[:tails]
 }
 
+// Every cell with its style, at each size from nothing to a little over the panel's.
+fn at_all_sizes(edit current: Game, edit recent: List<Round>) -> List<List<List<Run>>> {
+  var frames = List<List<List<Run>>>()
+  for columns in 0..=panel_columns + 1 {
+    for rows in 0..=panel_rows + 1 {
+      var session = ui.Session.new((columns, rows))
+      frame = session.render((edit provider) => with ui.View = edit provider {
+        view(edit current, edit recent)
+      })
+
+      frames.push(frame.runs())
+    }
+  }
+
+  frames
+}
+
+test "at no size does the sealed guess change a letter or a color" {
+  (rounds, caught, letters) = each((0, 0, ""), (4, 2, "hTtH"), (4, 2, "HtTh"))
+  var games = Map<Side, Game>(), recent = game_of(letters)
+  for seed in 0..16 {
+    var current = Game.new(seed, 64)
+    for at in 0..rounds { _ = current.play(Side.all[(seed >> at) & 1]) }
+    if current.tally.caught == caught { games[current.reader.guess] = current }
+  }
+
+  expect at_all_sizes(edit games[:heads], edit recent)
+    == at_all_sizes(edit games[:tails], edit recent)
+}
+
 test "arrows and capitals are moves, and other keys and pastes aren't" {
   expect screen_after("\x1b[D\x1b[CHT") == screen_after("htht")
   expect screen_after("x \r\x1b[A\x1b[200~hhh\x1b[201~") == screen_after("")
