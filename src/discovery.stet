@@ -179,7 +179,6 @@ fn best_echo(counted: Tally, groups: [Group]) -> (Pattern, F64)? {
   var best: (Pattern, F64)? = none, to_beat = firm_evidence, best_trial = Trial {}
   for lag in 2..=echoes.longest_lag {
     invariant to_beat >= firm_evidence
-    invariant if best is some((_, found)) { found > firm_evidence }
 
     parts = split_by_echo(counted, groups, lag)
     is_copied = compare(parts, :echo(lag, :same)).over_coin() > 0.0

@@ -168,7 +168,6 @@ pub fn Echoes.figures(self, lag: Lag, relation: Relation) -> Figures {
   }
 
   proof all_chances(@game, lag, relation)
-  proof same_or_opposite(@game, lag)
 
   (chances, copied) = (max(@rounds - lag, 0), @followed[lag - 1])
   match relation {

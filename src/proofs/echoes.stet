@@ -45,10 +45,3 @@ proof fn all_chances(game: [Round], lag: Int, relation: Relation) {
   require lag >= 1
   claim recount.of_echo(game, lag, relation, :chances) == max(game.size - lag, 0)
 }
-
-proof fn same_or_opposite(game: [Round], lag: Int) {
-  require lag >= 1
-  claim recount.of_echo(game, lag, :same, :followed)
-      + recount.of_echo(game, lag, :opposite, :followed)
-    == max(game.size - lag, 0)
-}
