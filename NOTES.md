@@ -28,8 +28,9 @@ None.
 - Copying and playing the opposite are one kind of habit. A report has at most one of that kind, and
   never as a hint. Its chances are all the rounds that have a round that far before them.
 - The shorter distance is told, unless a multiple of it fits clearly better. So a loop whose second
-  half is the opposite of its first is told by that half, and any other by its length. A loop that's
-  played twice or more without a slip is never told by a distance that only nearly fits.
+  half is the opposite of its first is told by that half, and any other by its length. A loop of up to
+  32 moves that's played twice or more without a slip is never told by a distance that only nearly
+  fits, though in a short game it may be told only by its cues, or as staying or switching.
 - If no habit is certain, the report may give one hint, and says that it could be luck.
 - A habit's chances are all the rounds that follow its whole cue, even if they overlap. The first
   round is neither a repeat nor a switch.
