@@ -221,3 +221,16 @@ test "whoever goes by an earlier move is told which and how, with true figures a
 
   expect told_more.size <= 4
 }
+
+// The same side as 6 rounds before fits no better, at 132 of 194 times.
+test "HHHTTT with many slips is still told as the opposite of 3 rounds before" {
+  letters = """
+    HHTTHHTHHTTTTHHHHHHHTTTTHHTTTTHHHTTTHHHHTTHHHTTTHH
+    HHTTHHHTTTHHHHTTHHTTTHHHHTTTHHHTTTHHHHTHHHHHTHHHTT
+    TTHTTTHTHHHTTTTHHHTTHHHTTTTHHHTTHTHTTTHHHTTHHHHTTT
+    HHTTTTHTHHTTTHHTHTHHHTHTHHTTHTHHHHHTTHHTTTTHHTHTHH
+    """
+  expect report_on(letters).contains(
+    "the opposite side to 3 rounds before.\n   █████████████░░░░░░░ 134 of 197 times (68%)"
+  )
+}
