@@ -121,6 +121,28 @@ test "a loop is told by its half only if the other half is just the opposite, wi
   expect firm_habits_of(looping(tune, slips, 3000, half))[0] == echo_of(tune)
 }
 
+fn share_missed(figures: Figures) -> F64 { 1.0 - F64(figures.followed) / F64(figures.chances) }
+
+// In 200 rounds, a habit that's missed one time in three is certain, and another has to save over a
+// quarter of its misses to be clearly better.
+test "in a short game with many slips, a multiple isn't told where the loop's own distance will do" {
+  letters = each("hhtt", "hhhttt", "hhhhtttt", "hht", "hhht", "hhhtt", "hhthttt")
+  tune = game_of(letters).map(round => round.move)
+  :echo(lag, relation) = echo_of(tune) else panic("a loop is an echo")
+  var wrong_seeds = List<Int>()
+  for seed in 0..200 {
+    counted = tally_of(looping(tune, 0.15, 200, seed))
+    missed = share_missed(counted.echoes.figures(lag, relation))
+    for finding in find_habits(counted) {
+      :echo(told, _) = finding.pattern else continue
+      will_do = missed <= 1.0 / 3.0 and share_missed(finding.figures) >= 0.75 * missed
+      if told > lag and told % lag == 0 and will_do { wrong_seeds.push(seed) }
+    }
+  }
+
+  expect wrong_seeds == []
+}
+
 // In these games, the opposite of 13 or 8 rounds before misses twice or once in each loop.
 test "in a short game, an exact loop isn't told as an opposite that nearly fits" {
   (letters, length) = each(("hhthtttthhtht" + "hththhhhtthth", 26), ("hhhhhhhhh" + "tttttttt", 17))
