@@ -87,6 +87,8 @@ fn family(marks: [Mark], length: Int, action: Action) -> List<Candidate> {
 // The more habits that are tried, the more evidence the best of them has by luck alone.
 fn cost_among(habits: Int) -> F64 { 2.0 * F64(habits).ln() }
 
+const echo_cost = cost_among(echoes.longest_lag - 1)
+
 // Returns the most telling habits, best first. If none is certain, it may return one hint.
 pub fn find_habits(counted: Tally) -> List<Finding> {
   claim every finding in result { finding.is_true_of(counted.game) }
@@ -171,42 +173,60 @@ fn best_pattern(counted: Tally, groups: [Group], known: [Pattern]) -> (Pattern, 
   (echo, evidence)
 }
 
-// Returns the best echo, facing the way that the player leans. An echo is never a hint. A lag of 1
+// Returns the echo to tell, and the evidence that there is one. An echo is never a hint. A lag of 1
 // is left out, since that's the habit of keeping the same side or switching.
 fn best_echo(counted: Tally, groups: [Group]) -> (Pattern, F64)? {
   claim if result is some((_, evidence)) { evidence > firm_evidence }
 
-  var best: (Pattern, F64)? = none, to_beat = firm_evidence, best_trial = Trial {}
+  var strongest: Lag? = none, to_beat = firm_evidence
   for lag in 2..=echoes.longest_lag {
-    invariant to_beat >= firm_evidence
+    invariant to_beat >= firm_evidence and (strongest is none or to_beat > firm_evidence)
 
-    parts = split_by_echo(counted, groups, lag)
-    is_copied = compare(parts, :echo(lag, :same)).over_coin() > 0.0
-    leaning = Pattern.echo(lag, if is_copied { :same } else { :opposite })
-    trial = compare(parts, leaning)
-    evidence = trial.surprise() - cost_among(echoes.longest_lag - 1)
+    (echo, trial) = try_echo(counted, groups, lag)
+    evidence = trial.surprise() - echo_cost
 
     // A shorter echo that nearly fits has had more chances, so it could outweigh the loop itself.
     if trial.is_exact_loop(lag) {
-      return if evidence > firm_evidence { (leaning, evidence) } else { none }
+      return if evidence > firm_evidence { (echo, evidence) } else { none }
     }
 
-    if not (evidence > to_beat) { continue }
-
-    // A loop shows equally at each multiple of its length, or of its half if the other half is the
-    // opposite.
-    if best is some((:echo(length, _), _))
-        and lag % length == 0
-        and not trial.clearly_beats(best_trial) {
-      continue
+    if evidence > to_beat {
+      strongest = lag
+      to_beat = evidence
     }
-
-    best = (leaning, evidence)
-    to_beat = evidence
-    best_trial = trial
   }
 
-  best
+  (shortest_echo(counted, groups, try strongest), to_beat)
+}
+
+// A loop shows about equally at each multiple of its length, or of its half if the other half is
+// the opposite, so luck decides which is strongest. A shorter one is told if its own figures are
+// certain, even if a known cue explains a part of it.
+fn shortest_echo(counted: Tally, groups: [Group], longest: Lag) -> Pattern {
+  (echo, trial) = try_echo(counted, groups, longest)
+  for lag in 2..longest {
+    if longest % lag != 0 { continue }
+    (shorter, shorter_trial) = try_echo(counted, groups, lag)
+
+    // Two opposites make a copy.
+    implies_opposite = shorter is :echo(_, :opposite) and (longest / lag) % 2 == 1
+    if implies_opposite == (echo is :echo(_, :opposite))
+        and shorter_trial.surprise_to_coin() - echo_cost > firm_evidence
+        and shorter_trial.surprise() > firm_evidence
+        and not trial.clearly_beats(shorter_trial) {
+      return shortest_echo(counted, groups, lag)
+    }
+  }
+
+  echo
+}
+
+// Returns the echo at this lag, facing the way that the player leans, and its trial.
+fn try_echo(counted: Tally, groups: [Group], lag: Lag) -> (Pattern, Trial) {
+  parts = split_by_echo(counted, groups, lag)
+  is_copied = compare(parts, :echo(lag, :same)).over_coin() > 0.0
+  leaning = Pattern.echo(lag, if is_copied { :same } else { :opposite })
+  (leaning, compare(parts, leaning))
 }
 
 // Returns the cued habit with the most evidence, facing the way that the player leans.
@@ -244,8 +264,10 @@ fn Trial.surprise(self) -> F64 {
   (over_model, over_coin) = (@followed - @expected, @over_coin())
   if over_model * over_coin <= 0.0 { return 0.0 }
   if min(over_model.abs(), over_coin.abs()) < smallest_effect * @chances { return 0.0 }
-  min(over_model.powi(2) / @variance, over_coin.powi(2) / (@chances / 4.0))
+  min(over_model.powi(2) / @variance, @surprise_to_coin())
 }
+
+fn Trial.surprise_to_coin(self) -> F64 { @over_coin().powi(2) / (@chances / 4.0) }
 
 // Whether an echo's share of its chances is further above the model's than a shorter echo's is, by
 // over three standard deviations. The deviation is that of a loop, whose slips cost both alike.
