@@ -1,7 +1,11 @@
 # Notes
 
 ## Open questions
-None.
+- Does a run that plays no round start a game? For now it writes the first line, which fixes the seed.
+- Is an empty file a saved game for `replay`? For now it's one with no rounds, since a run that's
+  killed as it starts can leave one.
+- Do the numbers of sittings have commas? For now they do, like the report's other figures:
+  `Sittings 1 to 1,996`.
 
 ## Rules that must always hold
 1. The reader doesn't cheat: its guess is fixed before I choose, and my choice can't change it. At no
@@ -14,6 +18,10 @@ None.
 5. If I have a simple habit, the reader profits from it and the report names it. If I have none, it
    wins about half the rounds, and luck is seldom passed off as a habit.
 6. At 40 columns by 10 rows or more, I can always see the latest round, the score and what to press.
+7. However I split a game into sittings, I get the guesses and habits of the unbroken game.
+8. Every figure about a sitting is what I'd get by recounting by hand.
+9. No round whose result I've seen is lost or changed, even if the program is killed, and the file
+   still opens.
 
 ## Other rules
 - The reader wins a round when its guess matches. A win or a loss in the report is the player's.
@@ -39,8 +47,8 @@ None.
 - Percentages are rounded half up: to a whole number, or to a tenth if they're out of 1,000 or more.
 - The reader only tosses a coin when its evidence is exactly even, so the same seed and moves give
   the same game, and someone who runs a copy of it can win every round.
-- A game has no set length, and nothing is saved. Esc ends it as q does. Ctrl-C on the screen also
-  prints the report, and exits with 130.
+- A game has no set length, and is saved only with `--game`. Esc ends a run as q does. Ctrl-C on the
+  screen also prints the report, and exits with 130.
 - From 61 by 15 up the game is in a panel, with 24 rounds in each row. A smaller screen has no border
   or bar, shorter words, and as many of those rounds as fit, which is 16 at 40 columns. Below 54
   columns the game's name takes the remark's place, and below 10 rows both go, with the spacing.
@@ -50,3 +58,20 @@ None.
   command line exits with 2.
 - The league prints its rows in order, a few at a time, as each group of games ends. Its results
   don't depend on the number of cores.
+- Each run that plays a round of a saved game is a sitting, and so is each line of its file that has a
+  move. Those moves are read as from a pipe, and the last line needn't be ended.
+- The file's first line has to be just as the program writes it, but may end with CR LF.
+- A round is saved before it's shown, so a run that's killed may have saved rounds that it never
+  showed. They count as played. If saving fails, the run says why, and exits with 1 and no report.
+- With two sittings or more, the report has a line for each. With over five, all but the latest four
+  share the first line. A habit's chance belongs to the sitting of its move, wherever its cue began.
+- A habit is fading or growing only for a clear change: with a of m earlier and b of n in the latest
+  sitting, m and n are both at least 10, and (an − bm)²(m + n) > 4mn(a + b)(m + n − a − b).
+- A file is refused, and left untouched, for a wrong first line or a bad byte, if another run is
+  playing it, or if it can't be read, can't be written for play, is missing for replay or isn't a
+  regular file. That prints no rounds and no report, and exits with 1. A `--seed` that differs from
+  the file's is refused with 2.
+- `replay` works while another run is playing the game, and shows the rounds that were saved when it
+  began. `--game` with `replay` or `bots`, and `--quiet` with `bots`, are bad command lines.
+- A game of three million rounds opens in seconds, in about the memory of a short one, however many
+  sittings it has.
