@@ -4,8 +4,25 @@ import ./reader { Reader }
 import ./round { Round, Side }
 import ./tally { Tally }
 
-pub type Game { pub readonly reader: Reader, pub readonly tally: Tally }
+// The report has at most this many lines about sittings, so only this many breaks have to be
+// marked.
+pub const most_sitting_lines = 5
+
+pub type Game {
+  pub readonly reader: Reader,
+  pub readonly tally: Tally,
+  // Where the latest sittings ended, in order.
+  pub readonly breaks: List<Break> = [],
+}
   claim @tally.game == @reader.game and @reader.is_fair()
+  claim every stop in @breaks { stop.is_true_of(@tally.game) }
+
+// The game's totals after this many sittings.
+pub data Break { sittings: Int = 0, rounds: Int = 0, caught: Int = 0 }
+
+pub spec fn Break.is_true_of(self, game: [Round]) -> Bool {
+  0 <= @rounds <= game.size and @caught == game[..@rounds].count(round => round.move == round.guess)
+}
 
 pub fn Game.new(seed: Int, slot_count: Size = reader.usual_slot_count) -> Game {
   require slot_count > 0
@@ -40,4 +57,23 @@ pub fn Game.play_opponent(edit self, opponent: Opponent, rounds: Int, seed: Int)
 
   var player = Player.new(opponent, seed)
   player.play(edit @reader, rounds, played => @tally.add_all(played))
+}
+
+// Marks the end of the sitting with this number. The reader isn't told, so it carries on unbroken.
+pub fn Game.end_sitting(edit self, number: Int) {
+  require @tally.rounds > (@breaks.last()?.rounds else 0)
+  claim identical(@reader, old @reader) and identical(@tally, old @tally)
+  claim @breaks.size == old @breaks.size + 1 and @breaks[..old @breaks.size] == old @breaks
+  claim @breaks.last() is some(stop) and stop.sittings == number and stop.rounds == @tally.game.size
+
+  @breaks.push(Break { sittings: number, rounds: @tally.rounds, caught: @tally.caught })
+}
+
+// Returns the breaks that come between the report's lines about sittings. A break that no round has
+// followed isn't one of them.
+pub fn Game.breaks_told(self) -> [Break] {
+  claim every stop in result { stop.is_true_of(@tally.game) }
+
+  is_paused = @breaks.last()?.rounds == @tally.rounds
+  @breaks[..@breaks.size - Int(is_paused)].last_items(most_sitting_lines - 1)
 }

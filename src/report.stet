@@ -1,6 +1,6 @@
 // The report at the end of a game.
 import ./discovery { Finding, Pattern }
-import ./game { Game }
+import ./game { Break, Game }
 import ./recount
 import ./round { Round }
 import ./tally { Tally }
@@ -13,10 +13,17 @@ type Verdict = read | escaped | undecided
 // Returns the report without a last newline. `player` is a pronoun, such as "you".
 pub fn describe(finished: Game, player: Str) -> Text {
   claim finished.tally.game.is_empty()
-    or result == (score_lines(finished, player) + habit_lines(finished.tally, player)).join("\n")
+    or result
+      == (
+        score_lines(finished, player)
+          + sitting_lines(finished)
+          + habit_lines(finished.tally, player)
+      ).join("\n")
 
   if finished.tally.rounds == 0 { return "No rounds were played." }
-  (score_lines(finished, player) + habit_lines(finished.tally, player)).join("\n")
+  (
+    score_lines(finished, player) + sitting_lines(finished) + habit_lines(finished.tally, player)
+  ).join("\n")
 }
 
 fn score_lines(finished: Game, player: Str) -> List<Text> {
@@ -42,6 +49,26 @@ fn score_lines(finished: Game, player: Str) -> List<Text> {
   }
 
   lines
+}
+
+// A blank line, and then a line for the rounds on each side of a break. One sitting has no lines.
+fn sitting_lines(finished: Game) -> List<Text> {
+  breaks = finished.breaks_told()
+  latest = breaks.last() else return []
+  counted = finished.tally
+  now = Break { sittings: latest.sittings + 1, rounds: counted.rounds, caught: counted.caught }
+  var lines: List<Text> = [""], start = Break {}
+  for end in breaks + [now] {
+    lines.push(sitting_line(start, end))
+    start = end
+  }
+
+  lines
+}
+
+fn sitting_line(start: Break, end: Break) -> Text {
+  share = wording.share(end.caught - start.caught, end.rounds - start.rounds, "round")
+  "{wording.sittings(start.sittings + 1, end.sittings)}: it guessed {share}"
 }
 
 // A blank line and a heading, and then four lines for each habit.

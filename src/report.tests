@@ -234,3 +234,48 @@ test "HHHTTT with many slips is still told as the opposite of 3 rounds before" {
     "the opposite side to 3 rounds before.\n   █████████████░░░░░░░ 134 of 197 times (68%)"
   )
 }
+
+// Plays each word as a sitting. All but the last are ended.
+fn in_sittings(words: Str) -> Game {
+  var current = Game.new(1, 64)
+  for ended, word in words.words().list() {
+    if ended > 0 { current.end_sitting(ended) }
+    for letter in word.bytes {
+      _ = current.play(if letter == 'H' { :heads } else { :tails })
+    }
+  }
+
+  current
+}
+
+test "two sittings or more get a paragraph after the score's" {
+  expect describe(in_sittings("{"HT".repeat(10)} H"), "you").contains("""
+    switches and repeats.
+
+    Sitting 1: it guessed 18 of 20 rounds (90%)
+    Sitting 2: it guessed 1 of 1 round (100%)
+
+    The most telling habit:
+    """)
+}
+
+test "with over five sittings, all but the latest four share a line" {
+  expect sitting_lines(in_sittings("HTHT HT HTHT HTHTHT H")).map(line => "{line.cut(':').0}")
+    == ["", "Sitting 1", "Sitting 2", "Sitting 3", "Sitting 4", "Sitting 5"]
+  expect sitting_lines(in_sittings("HTHT HT HTHT HTHTHT H THT")) == [
+    "",
+    "Sittings 1 to 2: it guessed 4 of 6 rounds (67%)",
+    "Sitting 3: it guessed 4 of 4 rounds (100%)",
+    "Sitting 4: it guessed 6 of 6 rounds (100%)",
+    "Sitting 5: it guessed 1 of 1 round (100%)",
+    "Sitting 6: it guessed 3 of 3 rounds (100%)",
+  ]
+}
+
+test "a break that no round follows changes nothing" {
+  count = each(1..=7)
+  var current = in_sittings("HHTH ".repeat(count))
+  before = describe(current, "you")
+  current.end_sitting(count)
+  expect describe(current, "you") == before and before.contains("Sitting") == (count > 1)
+}

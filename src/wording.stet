@@ -21,6 +21,11 @@ pub fn share(part: Int, whole: Int, noun: Str) -> Text {
   "{part.with_commas()} of {whole.with_noun(noun, "{noun}s")} ({percent(part, whole)})"
 }
 
+pub fn sittings(first: Int, last: Int) -> Text {
+  if first == last { return "Sitting {first.with_commas()}" }
+  "Sittings {first.with_commas()} to {last.with_commas()}"
+}
+
 // As in "After two losses in a row, you switched sides."
 pub fn sentence(told: Habit, player: Str) -> Text {
   opening = if told.cue.is_empty() { "Overall" } else { "After {cue_phrase(told.cue)}" }

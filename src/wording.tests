@@ -10,6 +10,11 @@ test "a share has its counts and its percentage" {
   expect share(1500, 2000, "time") == "1,500 of 2,000 times (75.0%)"
 }
 
+test "sittings are named by their numbers" {
+  expect sittings(3, 3) == "Sitting 3" and sittings(1, 2) == "Sittings 1 to 2"
+  expect sittings(1000, 1000) == "Sitting 1,000" and sittings(1, 1996) == "Sittings 1 to 1,996"
+}
+
 fn told(cue: List<Mark>, action: Action) -> Text { sentence(Habit { cue, action }, "you") }
 
 test "a habit reads as a sentence" {
