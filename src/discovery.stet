@@ -8,7 +8,7 @@ import ./echoes { Lag, Relation }
 import ./habit { Action, Figures, Habit, Mark }
 import ./recount { Figure }
 import ./round { Round, Side }
-import ./tally { Tally }
+import ./tally { Snapshot, Tally }
 import ./window { Window }
 
 const most_habits = 5
@@ -118,6 +118,17 @@ pub fn find_habits(counted: Tally) -> List<Finding> {
 }
 
 fn Pattern.figures(self, counted: Tally) -> Figures {
+  claim every figure: Figure {
+    recount.quoted(result, figure) == @recount(counted.game, figure)
+  }
+
+  match self {
+    :cued(cued) => counted.figures(cued)
+    :echo(lag, relation) => counted.echoes.figures(lag, relation)
+  }
+}
+
+pub fn Pattern.figures_at(self, counted: Snapshot) -> Figures {
   claim every figure: Figure {
     recount.quoted(result, figure) == @recount(counted.game, figure)
   }

@@ -2,7 +2,7 @@
 import ./opponents { Opponent, Player }
 import ./reader { Reader }
 import ./round { Round, Side }
-import ./tally { Tally }
+import ./tally { Snapshot, Tally }
 
 // The report has at most this many lines about sittings, so only this many breaks have to be
 // marked.
@@ -17,11 +17,11 @@ pub type Game {
   claim @tally.game == @reader.game and @reader.is_fair()
   claim every stop in @breaks { stop.is_true_of(@tally.game) }
 
-// The game's totals after this many sittings.
-pub data Break { sittings: Int = 0, rounds: Int = 0, caught: Int = 0 }
+// How the game stood after this many sittings.
+pub data Break { sittings: Int, counted: Snapshot }
 
 pub spec fn Break.is_true_of(self, game: [Round]) -> Bool {
-  0 <= @rounds <= game.size and @caught == game[..@rounds].count(round => round.move == round.guess)
+  @counted.rounds <= game.size and @counted.game == game[..@counted.rounds]
 }
 
 pub fn Game.new(seed: Int, slot_count: Size = reader.usual_slot_count) -> Game {
@@ -61,12 +61,14 @@ pub fn Game.play_opponent(edit self, opponent: Opponent, rounds: Int, seed: Int)
 
 // Marks the end of the sitting with this number. The reader isn't told, so it carries on unbroken.
 pub fn Game.end_sitting(edit self, number: Int) {
-  require @tally.rounds > (@breaks.last()?.rounds else 0)
+  require @tally.rounds > (@breaks.last()?.counted.rounds else 0)
   claim identical(@reader, old @reader) and identical(@tally, old @tally)
   claim @breaks.size == old @breaks.size + 1 and @breaks[..old @breaks.size] == old @breaks
-  claim @breaks.last() is some(stop) and stop.sittings == number and stop.rounds == @tally.game.size
+  claim @breaks.last() is some(stop)
+    and stop.sittings == number
+    and stop.counted.game == @tally.game
 
-  @breaks.push(Break { sittings: number, rounds: @tally.rounds, caught: @tally.caught })
+  @breaks.push(Break { sittings: number, counted: @tally.snapshot() })
 }
 
 // Returns the breaks that come between the report's lines about sittings. A break that no round has
@@ -74,6 +76,6 @@ pub fn Game.end_sitting(edit self, number: Int) {
 pub fn Game.breaks_told(self) -> [Break] {
   claim every stop in result { stop.is_true_of(@tally.game) }
 
-  is_paused = @breaks.last()?.rounds == @tally.rounds
+  is_paused = @breaks.last()?.counted.rounds == @tally.rounds
   @breaks[..@breaks.size - Int(is_paused)].last_items(most_sitting_lines - 1)
 }

@@ -1,9 +1,11 @@
 // The report at the end of a game.
 import ./discovery { Finding, Pattern }
 import ./game { Break, Game }
+import ./habit { Figures }
 import ./recount
 import ./round { Round }
-import ./tally { Tally }
+import ./tally { Snapshot, Tally }
+import ./trend
 import ./wording
 
 const bar_width = 20
@@ -15,15 +17,13 @@ pub fn describe(finished: Game, player: Str) -> Text {
   claim finished.tally.game.is_empty()
     or result
       == (
-        score_lines(finished, player)
-          + sitting_lines(finished)
-          + habit_lines(finished.tally, player)
+        score_lines(finished, player) + sitting_lines(finished) + habit_lines(finished, player)
       ).join("\n")
 
   if finished.tally.rounds == 0 { return "No rounds were played." }
-  (
-    score_lines(finished, player) + sitting_lines(finished) + habit_lines(finished.tally, player)
-  ).join("\n")
+  (score_lines(finished, player) + sitting_lines(finished) + habit_lines(finished, player)).join(
+    "\n"
+  )
 }
 
 fn score_lines(finished: Game, player: Str) -> List<Text> {
@@ -55,9 +55,8 @@ fn score_lines(finished: Game, player: Str) -> List<Text> {
 fn sitting_lines(finished: Game) -> List<Text> {
   breaks = finished.breaks_told()
   latest = breaks.last() else return []
-  counted = finished.tally
-  now = Break { sittings: latest.sittings + 1, rounds: counted.rounds, caught: counted.caught }
-  var lines: List<Text> = [""], start = Break {}
+  now = Break { sittings: latest.sittings + 1, counted: finished.tally.snapshot() }
+  var lines: List<Text> = [""], start = Break { sittings: 0, counted: Snapshot.new() }
   for end in breaks + [now] {
     lines.push(sitting_line(start, end))
     start = end
@@ -67,31 +66,46 @@ fn sitting_lines(finished: Game) -> List<Text> {
 }
 
 fn sitting_line(start: Break, end: Break) -> Text {
-  share = wording.share(end.caught - start.caught, end.rounds - start.rounds, "round")
+  (before, after) = (start.counted, end.counted)
+  share = wording.share(after.caught - before.caught, after.rounds - before.rounds, "round")
   "{wording.sittings(start.sittings + 1, end.sittings)}: it guessed {share}"
 }
 
-// A blank line and a heading, and then four lines for each habit.
-fn habit_lines(counted: Tally, player: Str) -> List<Text> {
-  spec found = discovery.find_habits(counted)
-  claim result.size == 2 + 4 * found.size
+// A blank line and a heading, and then four lines for each habit, or six after a break.
+fn habit_lines(finished: Game, player: Str) -> List<Text> {
+  spec found = discovery.find_habits(finished.tally)
+  spec step = if finished.breaks_told().is_empty() { 4 } else { 6 }
+  claim result.size == 2 + step * found.size
   claim every i, finding in found {
-    result[4 * i + 3] == title(i + 1, finding.pattern, player)
-      and quotes_recount(result[4 * i + 4], result[4 * i + 5], finding.pattern, counted.game)
+    result[step * i + 3] == title(i + 1, finding.pattern, player)
+      and quotes_recount(
+        result[step * i + 4],
+        result[step * i + 5],
+        finding.pattern,
+        finished.tally.game,
+      )
   }
 
-  findings = discovery.find_habits(counted)
+  findings = discovery.find_habits(finished.tally)
   var lines: List<Text> = ["", heading(findings)]
   for i, finding in findings {
-    invariant lines.size == 2 + 4 * i
+    invariant lines.size == 2 + step * i
     invariant every k in 0..i {
-      lines[4 * k + 3] == title(k + 1, findings[k].pattern, player)
-        and quotes_recount(lines[4 * k + 4], lines[4 * k + 5], findings[k].pattern, counted.game)
+      lines[step * k + 3] == title(k + 1, findings[k].pattern, player)
+        and quotes_recount(
+          lines[step * k + 4],
+          lines[step * k + 5],
+          findings[k].pattern,
+          finished.tally.game,
+        )
     }
 
     lines.push("")
     lines.push(title(i + 1, finding.pattern, player))
     lines.append(figure_lines(finding))
+    if finished.breaks_told().last() is some(latest) {
+      lines.append(progress_lines(finding.pattern.figures_at(latest.counted), finding.figures))
+    }
   }
 
   lines
@@ -166,3 +180,11 @@ fn figure_lines(finding: Finding) -> List<Text> {
 }
 
 fn bar(filled: Int) -> Text { "█".repeat(filled) + "░".repeat(bar_width - filled) }
+
+// Compares a habit's figures before the latest sitting with what that sitting added to them.
+fn progress_lines(earlier: Figures, overall: Figures) -> List<Text> {
+  (a, m) = (earlier.followed, earlier.chances)
+  (b, n) = (overall.followed - a, overall.chances - m)
+  remark = if trend.between(a, m, b, n) is some(change) { ", so it's {change.name}" } else { "" }
+  ["   Earlier: {wording.times(a, m)}", "   Latest sitting: {wording.times(b, n)}{remark}"]
+}

@@ -211,7 +211,7 @@ test "whoever goes by an earlier move is told which and how, with true figures a
   var told_more = List<Int>()
   for lag in 2..=32 {
     (finished, figures) = looking_back(lag, is_opposite, 600)
-    lines = habit_lines(finished.tally, "it")
+    lines = habit_lines(finished, "it")
     expect lines[3] == "1. Overall, it played {words} {lag} rounds before."
     expect lines[4].contains(" {figures.followed} of {figures.chances} times ")
     expect lines[5] == "   The reader saw {figures.caught} of those coming."
@@ -278,4 +278,28 @@ test "a break that no round follows changes nothing" {
   before = describe(current, "you")
   current.end_sitting(count)
   expect describe(current, "you") == before and before.contains("Sitting") == (count > 1)
+}
+
+// Only the second and third moves of the last sitting differ from those of 4 rounds before.
+test "a habit's figures are split at the start of the latest sitting" {
+  expect describe(in_sittings("{"HT".repeat(20)} HT HHTTHHTTHHTT"), "you").ends_with("""
+    1. Overall, you played the same side as 4 rounds before.
+       ███████████████████░ 48 of 50 times (96%)
+       The reader saw 45 of those coming.
+       Earlier: 38 of 38 times (100%)
+       Latest sitting: 10 of 12 times (83%), so it's fading
+    """)
+}
+
+test "a chance belongs to the sitting of its move, wherever its cue began" {
+  expect describe(in_sittings("H {"TH".repeat(10)}"), "you")
+    .ends_with("   Earlier: no chances\n   Latest sitting: 20 of 20 times (100%)")
+  expect describe(in_sittings("HHTH {"HTH".repeat(20)}"), "you")
+    .contains("   Earlier: 1 of 1 time (100%)\n   Latest sitting: 60 of 60 times (100%)")
+}
+
+test "a hint is split too" {
+  shown = describe(in_sittings("HHH HH"), "you")
+  expect shown.contains("it could be luck")
+  expect shown.ends_with("   Earlier: 3 of 3 times (100%)\n   Latest sitting: 2 of 2 times (100%)")
 }

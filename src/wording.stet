@@ -21,6 +21,11 @@ pub fn share(part: Int, whole: Int, noun: Str) -> Text {
   "{part.with_commas()} of {whole.with_noun(noun, "{noun}s")} ({percent(part, whole)})"
 }
 
+// How often a habit was followed, as in "3 of 4 times (75%)".
+pub fn times(followed: Int, chances: Int) -> Text {
+  if chances == 0 { "no chances" } else { share(followed, chances, "time") }
+}
+
 pub fn sittings(first: Int, last: Int) -> Text {
   if first == last { return "Sitting {first.with_commas()}" }
   "Sittings {first.with_commas()} to {last.with_commas()}"
