@@ -2,6 +2,7 @@
 import cli
 import cores
 import io
+import system
 import ./game { Game }
 import ./league
 import ./opponents { Opponent }
@@ -64,7 +65,7 @@ fn run_piped(is_quiet: Bool, seed: Int) -> u8 {
       Console.print(report.describe(current, "you"))
       0
     }
-    :not_a_move(at) => io.report(1, "penny: line {at.line}, column {at.column}: expected H or T")
+    :not_a_move(at) => io.report(1, "penny: {system.unquoted_line(at.message())}")
     :unreadable(reason) => io.report(1, "penny: {reason}")
   }
 }
