@@ -8,22 +8,21 @@ import ./league
 import ./opponents { Opponent }
 import ./piped
 import ./report
+import ./saved { Problem, Seed }
 import ./screen
 import ./wording
 
 // Guesses heads or tails before you choose, and then shows the habits that gave you away.
 data Options {
-  seed: Int?,  // repeat a run exactly
+  seed: Int?,           // repeat a run exactly
+  quiet: Bool = false,  // print only the report, for a replay or for moves from a pipe or a file
   command: Command?,
 }
 
 type Command =
-  | play(Play)  // play a game, which is the default
-  | bots(Bots)  // watch the reader play invented opponents
-
-data Play {
-  quiet: Bool = false,  // print only the report, when the moves come from a pipe or a file
-}
+  | play                    // play a game, which is the default
+  | replay(file: cli.File)  // print a saved game's rounds and its report
+  | bots(Bots)              // watch the reader play invented opponents
 
 data Bots {
   opponent: Opponent?,       // play just this one, and describe its habits
@@ -32,15 +31,14 @@ data Bots {
 
 type Rounds = Int where it >= 1, "has to be at least 1"
 
-Options is cli.Cli { command as "COMMAND" }
-Play is cli.Cli { quiet as "-q --quiet" }
+Options is cli.Cli { quiet as "-q --quiet", command as "COMMAND" }
 Bots is cli.Cli { opponent as "OPPONENT", rounds as "-n --rounds" }
 
-fn run_game(options: Play, seed: Int) -> u8 {
+fn run_game(is_quiet: Bool, seed: Int) -> u8 {
   if Terminal.is_terminal(:input) and Terminal.is_terminal(:output) {
     run_on_screen(seed)
   } else {
-    run_piped(options.quiet, seed)
+    run_piped(is_quiet, seed)
   }
 }
 
@@ -70,6 +68,18 @@ fn run_piped(is_quiet: Bool, seed: Int) -> u8 {
   }
 }
 
+fn run_replay(path: Path, seed: Seed, is_quiet: Bool) -> u8 {
+  finished = piped.replay(path, seed, is_quiet) catch problem { return refuse(path, problem) }
+  if not is_quiet and finished.tally.rounds > 0 { Console.print("") }
+  Console.print(report.describe(finished, "you"))
+  0
+}
+
+fn refuse(path: Path, problem: Problem) -> u8 {
+  message = "{path.display()}: {problem.message()}"
+  io.report(problem.exit_code(), "penny: {system.unquoted_line(message)}")
+}
+
 // Prints each row as its heat ends.
 fn run_league(rounds: Rounds, seed: Int) {
   Console.print("{rounds.with_noun("round", "rounds")} each, with seed {seed}.\n")
@@ -93,11 +103,17 @@ fn run_duel(opponent: Opponent, rounds: Rounds, seed: Int) {
 
 fn main() -> u8 {
   options = cli.read<Options>("penny") catch e { return cli.report(e) }
-  seed = options.seed else Random.below(1_000_000_000)
-  match options.command else :play(Play {}) {
-    :play(play) => return run_game(play, seed)
-    :bots(Bots { opponent: some(opponent), rounds }) => run_duel(opponent, rounds, seed)
-    :bots(Bots { opponent: none, rounds }) => run_league(rounds, seed)
+  seed = Seed {
+    value: options.seed else Random.below(1_000_000_000),
+    is_chosen: options.seed is not none,
+  }
+
+  match options.command else :play {
+    :play => return run_game(options.quiet, seed.value)
+    :replay(file) => return run_replay(file.path(), seed, options.quiet)
+    :bots(_) if options.quiet => return cli.report(cli.invalid("penny", "--quiet isn't for bots"))
+    :bots(Bots { opponent: some(opponent), rounds }) => run_duel(opponent, rounds, seed.value)
+    :bots(Bots { opponent: none, rounds }) => run_league(rounds, seed.value)
   }
 
   0

@@ -38,8 +38,18 @@ test "one opponent gets a report" with scenarios {
 
 test "a bad command line is refused" with scenarios {
   with_tool(() => {
-    refused =
-      run_command(each("bots -n 0", "bots -n many", "bots --seed x", "bots nobody", "juggle"))
+    refused = run_command(
+      each(
+        "bots -n 0",
+        "bots -n many",
+        "bots --seed x",
+        "bots nobody",
+        "juggle",
+        "bots -q",
+        "-q bots",
+        "replay",
+      )
+    )
     expect refused.exit_code == 2 and refused.stdout == ""
   })
 }
@@ -57,6 +67,7 @@ test "piped moves get a line each, and then the report" with scenarios {
 
       """
     expect run_command("play --quiet", input: "HT").stdout.starts_with("The reader guessed ")
+    expect run_command("-q --seed 1", input: "HT") == run_command("play -q --seed 1", input: "HT")
     expect run_command("play", input: "") == CommandResult { stdout: "No rounds were played.\n" }
   })
 }

@@ -5,6 +5,7 @@ import io
 import ./game { Game }
 import ./letters { NotAMove, Parser }
 import ./round { Round, Side, unplayed }
+import ./saved { Seed }
 
 pub type Ending = finished(Game) | not_a_move(NotAMove) | unreadable(io.Error)
 
@@ -45,4 +46,13 @@ fn play_input(edit current: Game, is_quiet: Bool) {
       },
     )
   }
+}
+
+// Prints a saved game's rounds as if they came from a pipe, unless it's quiet.
+pub fn replay(path: Path, seed: Seed, is_quiet: Bool) -> Game {
+  var text = List<u8>(), rounds = 0
+  saved.replay(path, seed, played => {
+    if not is_quiet { print_lines(rounds, played, edit text) }
+    rounds += played.size
+  })
 }

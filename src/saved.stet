@@ -1,0 +1,123 @@
+// A game that's kept in a file: a line with its seed, and then a line of moves for each sitting.
+// The guesses aren't saved, since playing the moves again gives the same ones.
+import io
+import ./game { Game }
+import ./letters { NotAMove, Parser }
+import ./round { Round, unplayed }
+
+// The seed for a new game. If the player chose it, a saved game has to have it too.
+pub data Seed { value: Int, is_chosen: Bool }
+
+// Why a file can't be used.
+pub type Problem = not_a_game | not_a_move(NotAMove) | other_seed(Int) | failed(io.Error)
+
+pub fn Problem.message(self) -> Text {
+  match self {
+    :not_a_game => "not a saved game"
+    :not_a_move(at) => at.message()
+    :other_seed(seed) => "this game's seed is {seed}"
+    :failed(e) => "{e.reason}"
+  }
+}
+
+pub fn Problem.exit_code(self) -> u8 {
+  if self is :other_seed(_) { 2 } else { 1 }
+}
+
+// Plays a saved game again, and passes its rounds to `show`. A file that's refused shows none.
+pub fn replay(path: Path, seed: Seed, show: fn([Round])) -> Game {
+  claim never uses files except [files.read, show]
+
+  file = io.open(path) catch e { fail Problem.failed(e) }
+  load(file, seed, show)
+}
+
+// The file is read twice, a chunk at a time. Marking a break is too slow to do for millions of
+// sittings, so the first reading finds the few that the report needs.
+fn load(file: io.File, seed: Seed, show: fn([Round])) -> Game {
+  play_again(file, survey(file, seed), show) catch e {
+    fail match e {
+      Problem(problem) => problem
+      NotAMove(at) => Problem.not_a_move(at)
+      io.Error(reason) => Problem.failed(reason)
+    }
+  }
+}
+
+// Where the moves start in a file, and where its latest sittings end.
+data Survey { seed: Int, start: Size = 0, ends: Deque<SittingEnd> = Deque() }
+data SittingEnd { number: Int, offset: Size }
+
+// Checks the whole file, as far as it went when this began.
+fn survey(file: io.File, seed: Seed) -> Survey {
+  stat = file.stat()
+  if stat.kind is :folder { fail file.error(:is_folder) }
+  if stat.kind is not :file { fail file.error(:not_file) }
+  if stat.size == 0 { return Survey { seed: seed.value } }
+
+  opening = file.read_exact(0, min(stat.size, first_line_room)) else fail file.error(:changed)
+  (line, rest) = opening.cut('\n')
+  saved_seed = seed_in(line) else fail Problem.not_a_game
+  if seed.is_chosen and seed.value != saved_seed { fail Problem.other_seed(saved_seed) }
+
+  start = line.size + Int(rest is not none)
+  Survey { seed: saved_seed, start, ends: latest_ends(file, start, stat.size) }
+}
+
+const before_seed = "penny game, seed "
+
+// This is more than a first line takes with any seed.
+const first_line_room = 64
+
+fn first_line(seed: Int) -> Text { "{before_seed}{seed}" }
+
+fn seed_in(line: [u8]) -> Int? {
+  words = line.strip_suffix("\r") else line
+  seed = try (try words.strip_prefix(before_seed)).to_int()
+  if words == first_line(seed).bytes { seed } else { none }
+}
+
+fn latest_ends(file: io.File, start: Size, size: Size) -> Deque<SittingEnd> {
+  var parser = Parser.new(first_line: 2), ends = Deque<SittingEnd>()
+  var offset = start, sittings = 0, line_has_moves = false
+  file.read_with(at: start, max_bytes: size - start, chunk => {
+    parser.read(chunk, _ => {})
+    for byte in chunk {
+      offset += 1
+      if byte == '\n' { line_has_moves = false }
+      if byte.is_space() { continue }
+      if line_has_moves { _ = ends.pop_back() } else { sittings += 1 }
+      line_has_moves = true
+      ends.push_back(SittingEnd { number: sittings, offset })
+      if ends.size > game.most_sitting_lines { _ = ends.pop_front() }
+    }
+  })
+
+  ends
+}
+
+const batch_size = 8192
+
+// If the moves aren't those that were surveyed, something else has edited the file.
+fn play_again(file: io.File, found: Survey, show: fn([Round])) -> Game {
+  var current = Game.new(found.seed), parser = Parser.new(first_line: 2)
+  var played = [unplayed; batch_size], offset = found.start
+  for end in found.ends {
+    rounds_before = current.tally.rounds
+    file.read_with(at: offset, max_bytes: end.offset - offset, chunk => {
+      parser.read(
+        chunk,
+        moves => for batch in moves.chunks(batch_size) {
+          current.play_moves(batch, edit played[..batch.size])
+          show(played[..batch.size])
+        },
+      )
+    })
+
+    if current.tally.rounds == rounds_before { fail file.error(:changed) }
+    current.end_sitting(end.number)
+    offset = end.offset
+  }
+
+  current
+}
