@@ -32,6 +32,14 @@ pub fn History.side(self, rounds_ago: Int) -> Side {
   if (@heads >> (rounds_ago - 1)) & 1 == 1 { :heads } else { :tails }
 }
 
+pub fn History.round(self, rounds_ago: Int) -> Round {
+  require 1 <= rounds_ago <= 64
+
+  move = @side(rounds_ago)
+  is_win = (@wins >> (rounds_ago - 1)) & 1 == 1
+  Round { move, guess: if is_win { move.opposite() } else { move } }
+}
+
 // What a context sees of each round. `sides` predicts heads or tails. The others can't tell heads
 // from tails and predict a switch, so they learn a habit that treats both alike twice as quickly.
 pub type View = sides | results | switches_and_results

@@ -59,6 +59,14 @@ pub fn Game.play_opponent(edit self, opponent: Opponent, rounds: Int, seed: Int)
   player.play(edit @reader, rounds, played => @tally.add_all(played))
 }
 
+// Returns this many of the latest rounds, or all that there are, with the oldest first.
+pub fn Game.last_rounds(self, count: Size) -> List<Round> {
+  require count <= 64
+
+  size = min(count, @tally.rounds)
+  List.filled_by(size, at => @reader.history.round(size - at))
+}
+
 // Marks the end of the sitting with this number. The reader isn't told, so it carries on unbroken.
 pub fn Game.end_sitting(edit self, number: Int) {
   require @tally.rounds > (@breaks.last()?.counted.rounds else 0)

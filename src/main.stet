@@ -15,6 +15,7 @@ import ./wording
 // Guesses heads or tails before you choose, and then shows the habits that gave you away.
 data Options {
   seed: Int?,           // repeat a run exactly
+  game: cli.File?,      // keep the game that's played in this file, and carry on from it
   quiet: Bool = false,  // print only the report, for a replay or for moves from a pipe or a file
   command: Command?,
 }
@@ -31,24 +32,29 @@ data Bots {
 
 type Rounds = Int where it >= 1, "has to be at least 1"
 
-Options is cli.Cli { quiet as "-q --quiet", command as "COMMAND" }
+Options is cli.Cli {
+  game as "--game FILE", quiet as "-q --quiet", command as "COMMAND"
+}
+
 Bots is cli.Cli { opponent as "OPPONENT", rounds as "-n --rounds" }
 
-fn run_game(is_quiet: Bool, seed: Int) -> u8 {
+fn run_game(path: Path?, seed: Seed, is_quiet: Bool) -> u8 {
   if Terminal.is_terminal(:input) and Terminal.is_terminal(:output) {
-    run_on_screen(seed)
+    run_on_screen(path, seed)
   } else {
-    run_piped(is_quiet, seed)
+    run_piped(path, seed, is_quiet)
   }
 }
 
 // The report is printed after the screen has closed, so that it stays in the scrollback.
-fn run_on_screen(seed: Int) -> u8 {
-  var current = Game.new(seed)
-  ending = screen.play(edit current) catch e {
+fn run_on_screen(path: Path?, seed: Seed) -> u8 {
+  var (current, saver) = saved.resume(path, seed)
+  ending = screen.play(edit current, edit saver) catch e {
+    if e is Problem(problem) { fail problem }
     return io.report(1, "penny: can't use the terminal: {e}")
   }
 
+  saver.finish()
   Console.print(report.describe(current, "you"))
   match ending {
     :quit => 0
@@ -56,27 +62,28 @@ fn run_on_screen(seed: Int) -> u8 {
   }
 }
 
-fn run_piped(is_quiet: Bool, seed: Int) -> u8 {
-  match piped.play(seed, is_quiet) {
-    :finished(current) => {
-      if not is_quiet and current.tally.rounds > 0 { Console.print("") }
+fn run_piped(path: Path?, seed: Seed, is_quiet: Bool) -> u8 {
+  match piped.play(path, seed, is_quiet) {
+    :finished(current, new_rounds) => {
+      if not is_quiet and new_rounds > 0 { Console.print("") }
       Console.print(report.describe(current, "you"))
       0
     }
     :not_a_move(at) => io.report(1, "penny: {system.unquoted_line(at.message())}")
     :unreadable(reason) => io.report(1, "penny: {reason}")
+    :unsaved(problem) => fail problem
   }
 }
 
 fn run_replay(path: Path, seed: Seed, is_quiet: Bool) -> u8 {
-  finished = piped.replay(path, seed, is_quiet) catch problem { return refuse(path, problem) }
+  finished = piped.replay(path, seed, is_quiet)
   if not is_quiet and finished.tally.rounds > 0 { Console.print("") }
   Console.print(report.describe(finished, "you"))
   0
 }
 
-fn refuse(path: Path, problem: Problem) -> u8 {
-  message = "{path.display()}: {problem.message()}"
+fn refuse(file: cli.File, problem: Problem) -> u8 {
+  message = "{file.text()}: {problem.message()}"
   io.report(problem.exit_code(), "penny: {system.unquoted_line(message)}")
 }
 
@@ -109,8 +116,14 @@ fn main() -> u8 {
   }
 
   match options.command else :play {
-    :play => return run_game(options.quiet, seed.value)
-    :replay(file) => return run_replay(file.path(), seed, options.quiet)
+    :play => return run_game(options.game?.path(), seed, options.quiet) catch problem {
+      refuse(options.game else panic("only a file has problems"), problem)
+    }
+    :replay(_) | :bots(_) if options.game is not none =>
+      return cli.report(cli.invalid("penny", "--game is only for play"))
+    :replay(file) => return run_replay(file.path(), seed, options.quiet) catch problem {
+      refuse(file, problem)
+    }
     :bots(_) if options.quiet => return cli.report(cli.invalid("penny", "--quiet isn't for bots"))
     :bots(Bots { opponent: some(opponent), rounds }) => run_duel(opponent, rounds, seed.value)
     :bots(Bots { opponent: none, rounds }) => run_league(rounds, seed.value)

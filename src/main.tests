@@ -48,6 +48,9 @@ test "a bad command line is refused" with scenarios {
         "bots -q",
         "-q bots",
         "replay",
+        "bots --game me.txt",
+        "--game me.txt bots",
+        "replay me.txt --game me.txt",
       )
     )
     expect refused.exit_code == 2 and refused.stdout == ""

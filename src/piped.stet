@@ -5,46 +5,62 @@ import io
 import ./game { Game }
 import ./letters { NotAMove, Parser }
 import ./round { Round, Side, unplayed }
-import ./saved { Seed }
+import ./saved { Problem, Saver, Seed }
 
-pub type Ending = finished(Game) | not_a_move(NotAMove) | unreadable(io.Error)
+pub type Ending =
+  | finished(Game, new_rounds: Int)
+  | not_a_move(NotAMove)
+  | unreadable(io.Error)
+  | unsaved(Problem)
 
 const batch_size = 8192
 
-// Plays each H or T of standard input as it arrives. Whitespace is skipped. However it ends, the
-// lines of all the rounds that were played have been printed.
-pub fn play(seed: Int, is_quiet: Bool) -> Ending {
+// Plays each H or T of standard input as it arrives, as a sitting of the game at `path` if there is
+// one. Whitespace is skipped. However it ends, the lines of all the new rounds have been printed.
+pub fn play(path: Path?, seed: Seed, is_quiet: Bool) -> Ending {
   with Unprinted = queue.Queue<Batch>.new(most_batches_waiting), Helpers = cores.Crew<Bool>.new(1) {
-    if is_quiet { return play_to_end(seed, true) }
-    cores.with_threads(Helpers, () => play_to_end(seed, false), _ => print_from_queue())
+    if is_quiet { return play_to_end(path, seed, true) }
+    cores.with_threads(Helpers, () => play_to_end(path, seed, false), _ => print_from_queue())
   }
 }
 
 // This mustn't fail, since that would cancel the printing.
-fn play_to_end(seed: Int, is_quiet: Bool) -> Ending {
-  var current = Game.new(seed)
-  play_input(edit current, is_quiet) catch e {
-    queue.close(unprinted)
-    return match e {
-      NotAMove(at) => :not_a_move(at)
-      io.Error(reason) => :unreadable(reason)
-    }
-  }
-
+fn play_to_end(path: Path?, seed: Seed, is_quiet: Bool) -> Ending {
+  ending = play_sitting(path, seed, is_quiet) catch problem { :unsaved(problem) }
   queue.close(unprinted)
-  :finished(current)
+  ending
 }
 
-fn play_input(edit current: Game, is_quiet: Bool) {
-  var parser = Parser.new(), played = [unplayed; batch_size], printer = Printer {}
+fn play_sitting(path: Path?, seed: Seed, is_quiet: Bool) -> Ending {
+  var (current, saver) = saved.resume(path, seed)
+  rounds_before = current.tally.rounds
+  play_input(edit current, edit saver, is_quiet) catch e {
+    ending: Ending = match e {
+      NotAMove(at) => :not_a_move(at)
+      io.Error(reason) => :unreadable(reason)
+      Problem(problem) => fail problem
+    }
+
+    saver.finish()
+    return ending
+  }
+
+  saver.finish()
+  new_rounds = current.tally.rounds - rounds_before
+  :finished(current, new_rounds)
+}
+
+fn play_input(edit current: Game, edit saver: Saver, is_quiet: Bool) {
+  var parser = Parser.new(), played = [unplayed; batch_size]
+  var printer = Printer { rounds: current.tally.rounds }
   while io.read_stdin_chunk() is some(chunk) {
-    parser.read(
-      chunk,
-      moves => for batch in moves.chunks(batch_size) {
+    parser.read(chunk, moves => {
+      saver.save(moves)
+      for batch in moves.chunks(batch_size) {
         current.play_moves(batch, edit played[..batch.size])
         if not is_quiet { printer.print(played[..batch.size]) }
-      },
-    )
+      }
+    })
   }
 }
 

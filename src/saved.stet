@@ -3,25 +3,70 @@
 import io
 import ./game { Game }
 import ./letters { NotAMove, Parser }
-import ./round { Round, unplayed }
+import ./round { Round, Side, unplayed }
 
 // The seed for a new game. If the player chose it, a saved game has to have it too.
 pub data Seed { value: Int, is_chosen: Bool }
 
 // Why a file can't be used.
-pub type Problem = not_a_game | not_a_move(NotAMove) | other_seed(Int) | failed(io.Error)
+pub type Problem = not_a_game | not_a_move(NotAMove) | other_seed(Int) | in_use | failed(io.Error)
 
 pub fn Problem.message(self) -> Text {
   match self {
     :not_a_game => "not a saved game"
     :not_a_move(at) => at.message()
     :other_seed(seed) => "this game's seed is {seed}"
+    :in_use => "in use"
     :failed(e) => "{e.reason}"
   }
 }
 
 pub fn Problem.exit_code(self) -> u8 {
   if self is :other_seed(_) { 2 } else { 1 }
+}
+
+// Adds one sitting to a game's file, and keeps other runs from playing that game until it's
+// dropped. With no file, it does nothing.
+pub program_only unique type Saver {
+  log: io.Appender? = none,
+  // Whether the file's last line has to be ended before this sitting's can begin.
+  owes_line_end: Bool = false,
+  has_moves: Bool = false,
+}
+
+// Returns the game that's in the file, or a new one if that's missing or empty or there's no path.
+pub fn resume(path: Path?, seed: Seed) -> (Game, Saver) {
+  some(named) = path else return (Game.new(seed.value), Saver {})
+  var log = io.open_appender(named, wait: 0s) catch e {
+    fail if e.reason is :busy { Problem.in_use } else { Problem.failed(e) }
+  }
+
+  current = load(log.file, seed, _ => {})
+  if log.size == 0 { append(edit log, "{first_line(seed.value)}\n") }
+  last_byte = log.file.read_exact(log.size - 1, 1) catch e { fail Problem.failed(e) }
+  (current, Saver { log, owes_line_end: last_byte != "\n".bytes })
+}
+
+// Call this before the moves are played, so that no result is seen until its round is saved.
+pub fn Saver.save(edit self, moves: [Side]) {
+  edit log = @log else return
+  if moves.is_empty() { return }
+  if @owes_line_end { append(edit log, "\n") }
+  @owes_line_end = false
+  append(edit log, moves.map(move => move.letter.bytes[0]))
+  @has_moves = true
+}
+
+// Ends the sitting's line. A run that's killed doesn't, and leaves that to the next sitting.
+pub fn Saver.finish(take self) {
+  edit log = @log else return
+  if @has_moves { append(edit log, "\n") }
+}
+
+// The Appender takes back a write that fails, and notices if the file is moved or edited meanwhile.
+fn append(edit log: io.Appender, text: [u8]) {
+  log.add(text) catch e { fail Problem.failed(e) }
+  log.sync() catch e { fail Problem.failed(e) }
 }
 
 // Plays a saved game again, and passes its rounds to `show`. A file that's refused shows none.

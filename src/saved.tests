@@ -1,5 +1,8 @@
 // These tests run the real main on a simulated machine.
-import server/scenarios { CommandResult, main_host, read_file, run_command, write_file }
+import extra/tui
+import server/scenarios {
+  CommandResult, HostProcess, becomes_true, read_file, run_command, start_command, write_file,
+}
 import ./main
 
 fn with_tool(scene: fn()) { scenarios.run(main.main, autostart: false, scene) }
@@ -81,6 +84,7 @@ test "an empty file, or a first line alone, is a game with no rounds" with scena
 }
 
 test "a wrong first line is refused" with scenarios {
+  command = each("replay", "--game")
   line = each(
     "",
     "HHTH",
@@ -95,19 +99,21 @@ test "a wrong first line is refused" with scenarios {
   )
   with_tool(() => {
     write_file("me.txt", "{line}\nHT\n")
-    expect run_command("replay me.txt") == refusal("me.txt: not a saved game")
+    expect run_command("{command} me.txt", input: "HT") == refusal("me.txt: not a saved game")
     expect read_file("me.txt") == "{line}\nHT\n"
   })
 }
 
 test "a bad byte is refused with its place, however far in it is" with scenarios {
+  command = each("replay", "play --game")
   (text, place) = each(
     ("penny game, seed 1\nHHTH\nTTH?T\n", "line 3, column 4"),
     ("penny game, seed 1\n\n{"H ".repeat(40_000)}é", "line 3, column 80001"),
   )
   with_tool(() => {
     write_file("bad.txt", text)
-    expect run_command("replay bad.txt") == refusal("bad.txt: {place}: expected H or T")
+    expect run_command("{command} bad.txt", input: "HT\n")
+      == refusal("bad.txt: {place}: expected H or T")
     expect read_file("bad.txt") == text
   })
 }
@@ -121,5 +127,214 @@ test "replay refuses another seed, a missing file and a folder" with scenarios {
     expect run_command("replay games") == refusal("games: it's a folder")
     expect run_command("replay me.txt") == refusal("me.txt: no such file or folder")
     expect read_file("me.txt") is none
+  })
+}
+
+test "a game carries on from one piped sitting to the next" with scenarios {
+  first = """
+    HTTHTHTHTHTTHTHTHTTTHTHHTHTHTHTHTHTHTTHTHHHTHTHHTTHTHHHTHTHT
+    HTHTHTHTHTHTHTHHTHTHHTHHTHHTHTHHTHHHTTHTHTTHTHTHTHTHTHTHTTHT
+
+    """
+  last = "THHTHHTHTTHTTHTHTHTHTTTHHHTHTTHHHHTTTTHHTTHHTHHHTTHHHTHTTHHHHTTTTTHTHHTHTTHTHHHT\n"
+  with_tool(() => {
+    expect run_command("--game me.txt --seed 1 --quiet", input: first) == CommandResult {
+      stdout: """
+        The reader guessed 94 of 120 rounds (78%).
+        That's more than luck.
+        It put most trust in the balance of switches and repeats.
+
+        The most telling habit:
+
+        1. Overall, you switched sides.
+           ████████████████░░░░ 97 of 119 times (82%)
+           The reader saw 94 of those coming.
+
+        """,
+    }
+
+    expect run_command("play --game me.txt", input: "thh\n") == CommandResult {
+      stdout: """
+        round 121: reader H, you T, you win
+        round 122: reader H, you H, you lose
+        round 123: reader T, you H, you win
+
+        The reader guessed 95 of 123 rounds (77%).
+        That's more than luck.
+        It put most trust in the balance of switches and repeats.
+
+        Sitting 1: it guessed 94 of 120 rounds (78%)
+        Sitting 2: it guessed 1 of 3 rounds (33%)
+
+        The most telling habit:
+
+        1. Overall, you switched sides.
+           ████████████████░░░░ 98 of 122 times (80%)
+           The reader saw 95 of those coming.
+           Earlier: 97 of 119 times (82%)
+           Latest sitting: 1 of 3 times (33%)
+
+        """,
+    }
+
+    expect run_command("play --game me.txt", input: "THxH\n") == CommandResult {
+      exit_code: 1,
+      stdout: "round 124: reader T, you T, you lose\nround 125: reader H, you H, you lose\n",
+      stderr: "penny: line 1, column 3: expected H or T\n",
+    }
+
+    kept = "penny game, seed 1\n{first.replace("\n", "")}\nTHH\nTH\n"
+    expect read_file("me.txt") == kept
+    expect run_command("play --game me.txt --seed 2", input: "HHHH\n")
+      == refusal("me.txt: this game's seed is 1", 2)
+    expect read_file("me.txt") == kept
+
+    expect run_command("play --game me.txt --seed 1 -q", input: last) == CommandResult {
+      stdout: """
+        The reader guessed 148 of 205 rounds (72%).
+        That's more than luck.
+        It put most trust in the balance of switches and repeats.
+
+        Sitting 1: it guessed 94 of 120 rounds (78%)
+        Sitting 2: it guessed 1 of 3 rounds (33%)
+        Sitting 3: it guessed 2 of 2 rounds (100%)
+        Sitting 4: it guessed 51 of 80 rounds (64%)
+
+        The most telling habit:
+
+        1. Overall, you switched sides.
+           ██████████████░░░░░░ 145 of 204 times (71%)
+           The reader saw 141 of those coming.
+           Earlier: 100 of 124 times (81%)
+           Latest sitting: 45 of 80 times (56%), so it's fading
+
+        """,
+    }
+  })
+}
+
+test "a sitting gets a line of its own after one that wasn't ended" with scenarios {
+  with_tool(() => {
+    write_file("old.txt", old_game)
+    expect run_command("play --game old.txt --quiet", input: "H") == CommandResult {
+      stdout: """
+        The reader guessed 170 of 251 rounds (68%).
+        That's more than luck.
+        It put most trust in the heads and tails of the last 8 rounds.
+
+        Sittings 1 to 3: it guessed 47 of 74 rounds (64%)
+        Sitting 4: it guessed 20 of 46 rounds (43%)
+        Sitting 5: it guessed 40 of 60 rounds (67%)
+        Sitting 6: it guessed 62 of 70 rounds (89%)
+        Sitting 7: it guessed 1 of 1 round (100%)
+
+        The most telling habits:
+
+        1. Overall, you played the same side as 7 rounds before.
+           ███████████████░░░░░ 194 of 244 times (80%)
+           The reader saw 144 of those coming.
+           Earlier: 193 of 243 times (79%)
+           Latest sitting: 1 of 1 time (100%)
+
+        2. After the same side three times running, you switched sides.
+           ██████████████████░░ 24 of 26 times (92%)
+           The reader saw 18 of those coming.
+           Earlier: 24 of 26 times (92%)
+           Latest sitting: no chances
+
+        """,
+    }
+
+    expect read_file("old.txt") == "{old_game}\nH\n"
+
+    write_file("new.txt", "penny game, seed 3")
+    expect run_command("--game new.txt", input: "t").exit_code == 0
+    expect read_file("new.txt") == "penny game, seed 3\nT\n"
+  })
+}
+
+test "a run that plays no round is no sitting" with scenarios {
+  with_tool(() => {
+    write_file("old.txt", old_game)
+    expect run_command("--game old.txt", input: " \n") == run_command("replay old.txt -q")
+    expect run_command("--game old.txt", input: "?H").exit_code == 1
+    expect read_file("old.txt") == old_game
+  })
+}
+
+test "a missing or empty file starts a game, and keeps the seed that was drawn" with scenarios {
+  is_empty = each(false, true)
+  with_tool(() => {
+    if is_empty { write_file("me.txt", "") }
+    expect run_command("--game me.txt") == CommandResult { stdout: "No rounds were played.\n" }
+    seed = (read_file("me.txt") else "").trim_prefix("penny game, seed ").trim_suffix("\n").to_int()
+      else panic("no seed")
+    expect run_command("--game me.txt", input: "HHTH")
+      == run_command("--seed {seed}", input: "HHTH")
+  })
+}
+
+test "a game that's being played can be replayed, but not played by another run" with scenarios {
+  with_tool(() => {
+    first = start_command("--game me.txt --seed 1")
+    first.type_text("ht")
+    expect becomes_true(1s, () => first.stdout().contains("round 2: "))
+    expect run_command("--game me.txt", input: "H") == refusal("me.txt: in use")
+    expect run_command("--game me.txt", has_terminal: true).exit_code == 1
+    expect run_command("replay me.txt") == run_command("--seed 1", input: "HT")
+    expect read_file("me.txt") == "penny game, seed 1\nHT"
+
+    first.signal(:kill)
+    _ = first.wait_for_exit(1s)
+    expect run_command("--game me.txt", input: "H").stdout.starts_with("round 3: ")
+  })
+}
+
+fn screen_of(process: HostProcess) -> Text {
+  var pane = tui.Pane.new(80, 24, 0)
+  _ = pane.push(process.terminal_output().bytes)
+  pane.frame(0).text()
+}
+
+// Starts a game on the screen, presses the keys, and waits for the prompt for this round.
+fn play_until(arguments: Str, keys: Str, round: Int) -> HostProcess {
+  process = start_command(arguments, has_terminal: true)
+  expect becomes_true(1s, () => screen_of(process).contains("My guess is sealed"))
+  process.type_text(keys)
+  expect becomes_true(1s, () => screen_of(process).contains("Round {round}. "))
+  process
+}
+
+test "the screen carries on after q and after a kill, as if the game had never stopped"
+    with scenarios {
+  keys = "hhthttt".repeat(4)
+  with_tool(() => {
+    first = play_until("--game me.txt --seed 1", keys, 29)
+    first.type_text("q")
+    expect first.wait_for_exit(1s) == 0
+
+    second = play_until("--game me.txt", "hh", 31)
+    second.signal(:kill)
+    _ = second.wait_for_exit(1s)
+
+    third = play_until("--game me.txt", "", 31)
+    expect screen_of(third) == screen_of(play_until("--seed 1", "{keys}hh", 31))
+    expect screen_of(third).contains("you 7 ") and screen_of(third).contains("reader 23 ")
+    third.type_text("q")
+    expect third.wait_for_exit(1s) == 0
+
+    shown = third.terminal_output()
+    expect shown.contains("Sitting 1: it guessed 21 of 28 rounds (75%)")
+    expect shown.contains("Sitting 2: it guessed 2 of 2 rounds (100%)")
+    expect not shown.contains("Sitting 3")
+    expect read_file("me.txt") == "penny game, seed 1\n{keys.upper_ascii()}\nHH"
+  })
+}
+
+test "a short game's rows come back too" with scenarios {
+  with_tool(() => {
+    write_file("me.txt", "penny game, seed 1\nH\nTT\n")
+    expect screen_of(play_until("--game me.txt", "h", 5))
+      == screen_of(play_until("--seed 1", "htth", 5))
   })
 }

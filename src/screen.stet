@@ -6,6 +6,7 @@ import extra/term_ui as ui
 import extra/tui { Run, Style }
 import ./game { Game }
 import ./round { Round, Side }
+import ./saved { Problem, Saver }
 import ./tally { Tally }
 import ./wording
 
@@ -27,26 +28,33 @@ const reader_style = Style { color: :magenta, bold: true }
 const bold = Style { bold: true }
 const faint = Style { dim: true }
 
-// Plays until the player finishes or is interrupted.
-pub fn play(edit current: Game) -> ui.Ending {
-  var recent = List<Round>()
+// Plays until the player finishes or is interrupted, or a move can't be saved.
+pub fn play(edit current: Game, edit saver: Saver) -> ui.Ending {
+  var recent = current.last_rounds(rounds_shown), unsaved: Problem? = none
   (ending, received) = terminal.full_screen(time_to_stop, display => with ScreenIo = display.io() {
     ui.run_without_undo(
       ui.Options { uses_mouse: false },
-      (edit provider) => with ui.View = edit provider { view(edit current, edit recent) },
+      (edit provider) => with ui.View = edit provider {
+        view(edit current, edit recent, move => {
+          saver.save([move]) catch problem { unsaved = problem }
+          unsaved is none
+        })
+      },
     )
   })
 
   if received is some(signal) { Signals.exit_with_signal(signal) }
+  if unsaved is some(problem) { fail problem }
   ending
 }
 
-fn view(edit current: Game, edit recent: List<Round>) {
+// A move is only played if `save` returns true for it.
+fn view(edit current: Game, edit recent: List<Round>, save: fn(Side) -> Bool) {
   ui.intercept_keys(event => {
     :key(key, :plain) = event else return false
     if key is :char('q') | :char('Q') | :escape { ui.quit() }
     if move_for(key) is some(move) {
-      recent.push(current.play(move))
+      if save(move) { recent.push(current.play(move)) } else { ui.quit() }
       if recent.size > rounds_shown { _ = recent.remove(0) }
     }
 

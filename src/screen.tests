@@ -4,7 +4,9 @@ fn screen_after(keys: Str, size: (Int, Int) = (80, 24), seed: Int = 1) -> Text {
   var current = Game.new(seed, 64), recent = List<Round>(), session = ui.Session.new(size)
   session.send_keys(keys)
   session
-    .render((edit provider) => with ui.View = edit provider { view(edit current, edit recent) })
+    .render((edit provider) => with ui.View = edit provider {
+      view(edit current, edit recent, _ => true)
+    })
     .text()
 }
 
@@ -29,7 +31,7 @@ test "later on, games with the same score and recent rounds look alike, whicheve
     for at in 0..4 { _ = current.play(Side.all[(moves >> at) & 1]) }
     if current.tally.caught != 2 { continue }
     shown = session.render((edit provider) => with ui.View = edit provider {
-      view(edit current, edit recent)
+      view(edit current, edit recent, _ => true)
     })
 
     screens[current.reader.guess] = shown.text()
@@ -45,7 +47,7 @@ fn at_all_sizes(edit current: Game, edit recent: List<Round>) -> List<List<List<
     for rows in 0..=panel_rows + 1 {
       var session = ui.Session.new((columns, rows))
       frame = session.render((edit provider) => with ui.View = edit provider {
-        view(edit current, edit recent)
+        view(edit current, edit recent, _ => true)
       })
 
       frames.push(frame.runs())
@@ -123,7 +125,9 @@ test "at every size from 40 by 10 up, all that a player needs is there, and noth
   for size in sizes_from_limit {
     session.resize(size)
     shown = session
-      .render((edit provider) => with ui.View = edit provider { view(edit current, edit recent) })
+      .render((edit provider) => with ui.View = edit provider {
+        view(edit current, edit recent, _ => true)
+      })
       .text()
     expect not shown.contains("…")
 
@@ -177,7 +181,7 @@ test "after a resize the screen is as if it had always been that size, and the g
     session.send_keys(keys)
     typed.add(keys)
     shown = session.render((edit provider) => with ui.View = edit provider {
-      view(edit current, edit recent)
+      view(edit current, edit recent, _ => true)
     })
 
     expect shown.text() == screen_after(typed, size)
