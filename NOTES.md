@@ -6,6 +6,9 @@
   killed as it starts can leave one.
 - Do the numbers of sittings have commas? For now they do, like the report's other figures:
   `Sittings 1 to 1,996`.
+- Must the file open after a power cut, as it does after a kill? A cut in the middle of a write can
+  leave zeros at its end on some disks. For now those are refused like any bad byte, and have to be
+  removed by hand. The rounds that were shown are all before them.
 
 ## Rules that must always hold
 1. The reader doesn't cheat: its guess is fixed before I choose, and my choice can't change it. At no

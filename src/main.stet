@@ -71,7 +71,7 @@ fn run_piped(path: Path?, seed: Seed, is_quiet: Bool) -> u8 {
     }
     :not_a_move(at) => io.report(1, "penny: {system.unquoted_line(at.message())}")
     :unreadable(reason) => io.report(1, "penny: {reason}")
-    :unsaved(problem) => fail problem
+    :bad_file(problem) => fail problem
   }
 }
 

@@ -11,7 +11,7 @@ pub type Ending =
   | finished(Game, new_rounds: Int)
   | not_a_move(NotAMove)
   | unreadable(io.Error)
-  | unsaved(Problem)
+  | bad_file(Problem)
 
 const batch_size = 8192
 
@@ -26,7 +26,7 @@ pub fn play(path: Path?, seed: Seed, is_quiet: Bool) -> Ending {
 
 // This mustn't fail, since that would cancel the printing.
 fn play_to_end(path: Path?, seed: Seed, is_quiet: Bool) -> Ending {
-  ending = play_sitting(path, seed, is_quiet) catch problem { :unsaved(problem) }
+  ending = play_sitting(path, seed, is_quiet) catch problem { :bad_file(problem) }
   queue.close(unprinted)
   ending
 }

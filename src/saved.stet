@@ -9,7 +9,13 @@ import ./round { Round, Side, unplayed }
 pub data Seed { value: Int, is_chosen: Bool }
 
 // Why a file can't be used.
-pub type Problem = not_a_game | not_a_move(NotAMove) | other_seed(Int) | in_use | failed(io.Error)
+pub type Problem =
+  | not_a_game
+  | not_a_move(NotAMove)
+  | other_seed(Int)
+  | in_use
+  | failed(io.Error)
+  | unsaved(io.Error)
 
 pub fn Problem.message(self) -> Text {
   match self {
@@ -18,6 +24,7 @@ pub fn Problem.message(self) -> Text {
     :other_seed(seed) => "this game's seed is {seed}"
     :in_use => "in use"
     :failed(e) => "{e.reason}"
+    :unsaved(e) => "can't save: {e.reason}"
   }
 }
 
@@ -37,14 +44,23 @@ pub program_only unique type Saver {
 // Returns the game that's in the file, or a new one if that's missing or empty or there's no path.
 pub fn resume(path: Path?, seed: Seed) -> (Game, Saver) {
   some(named) = path else return (Game.new(seed.value), Saver {})
-  var log = io.open_appender(named, wait: 0s) catch e {
-    fail if e.reason is :busy { Problem.in_use } else { Problem.failed(e) }
+  var log = open_log(named)
+  if log.size == 0 {
+    // A file with part of a first line wouldn't open, so the empty one is replaced in one step. Its
+    // lock is held meanwhile, so that nobody has added rounds to it.
+    io.save(named, "{first_line(seed.value)}\n") catch e { fail Problem.unsaved(e) }
+    log = open_log(named)
   }
 
   current = load(log.file, seed, _ => {})
-  if log.size == 0 { append(edit log, "{first_line(seed.value)}\n") }
   last_byte = log.file.read_exact(log.size - 1, 1) catch e { fail Problem.failed(e) }
   (current, Saver { log, owes_line_end: last_byte != "\n".bytes })
+}
+
+fn open_log(path: Path) -> io.Appender {
+  io.open_appender(path, wait: 0s) catch e {
+    fail if e.reason is :busy { Problem.in_use } else { Problem.failed(e) }
+  }
 }
 
 // Call this before the moves are played, so that no result is seen until its round is saved.
@@ -65,8 +81,8 @@ pub fn Saver.finish(take self) {
 
 // The Appender takes back a write that fails, and notices if the file is moved or edited meanwhile.
 fn append(edit log: io.Appender, text: [u8]) {
-  log.add(text) catch e { fail Problem.failed(e) }
-  log.sync() catch e { fail Problem.failed(e) }
+  log.add(text) catch e { fail Problem.unsaved(e) }
+  log.sync() catch e { fail Problem.unsaved(e) }
 }
 
 // Plays a saved game again, and passes its rounds to `show`. A file that's refused shows none.

@@ -1,9 +1,12 @@
 // These tests run the real main on a simulated machine.
+import random
 import extra/tui
 import server/scenarios {
-  CommandResult, HostProcess, becomes_true, read_file, run_command, start_command, write_file,
+  CommandResult, HostProcess, becomes_true, check_concurrent, read_file, remove_file, run_command,
+  set_disk_fault, start_command, write_file,
 }
 import ./main
+import ./plain { any_moves }
 
 fn with_tool(scene: fn()) { scenarios.run(main.main, autostart: false, scene) }
 
@@ -336,5 +339,142 @@ test "a short game's rows come back too" with scenarios {
     write_file("me.txt", "penny game, seed 1\nH\nTT\n")
     expect screen_of(play_until("--game me.txt", "h", 5))
       == screen_of(play_until("--seed 1", "htth", 5))
+  })
+}
+
+// The lines of a run's output, without those about sittings.
+fn unbroken_lines(output: Str) -> List<Text> {
+  output.lines()
+    .filter(
+      line => not (line.is_empty()
+        or ["Sitting", "   Earlier", "   Latest"].any(start => line.starts_with(start)))
+    )
+    .map(line => "{line}")
+}
+
+fn round_lines(output: Str) -> List<Text> {
+  unbroken_lines(output).filter(line => line.starts_with("round "))
+}
+
+test "however a game is split, it has the guesses and habits of the unbroken one" (seed: Int)
+    with scenarios {
+  var dice = random.new(seed)
+  moves = any_moves(seed, 150).map(move => move.letter).join("")
+  cuts = ([0, moves.size] + List.filled_by(dice.below(8), _ => dice.below(moves.size))).sorted()
+  with_tool(() => {
+    var rounds = List<Text>(), last = ""
+    for at in 1..cuts.size {
+      last = run_command("--game me.txt --seed={seed}", input: moves[cuts[at - 1]..cuts[at]]).stdout
+      rounds.append(round_lines(last))
+    }
+
+    unbroken = unbroken_lines(run_command("--seed={seed}", input: moves).stdout)
+    expect rounds + unbroken_lines(last)[round_lines(last).size..] == unbroken
+    expect unbroken_lines(run_command("replay me.txt").stdout) == unbroken
+  })
+}
+
+// A power cut in the middle of a write can leave zeros, which can't be told from other bad bytes.
+// They have their own test below.
+test "whatever fails, the file opens and has every round that was shown" with scenarios {
+  before = each("", "penny game, seed 1\nHT\n", "penny game, seed 1\nHT")
+  with_tool(() => {
+    if before != "" { write_file("me.txt", before) }
+    earlier = if before == "" { [] } else { round_lines(run_command("replay me.txt").stdout) }
+    shown = round_lines(
+      simulate(
+        except: [:torn_power_loss],
+        () => run_command("--game me.txt --seed 1", input: "HHT"),
+      ).stdout
+    )
+
+    next = run_command("--game me.txt --seed 1", input: "T")
+    expect next.exit_code == 0
+    kept = round_lines(run_command("replay me.txt").stdout)
+    expect kept.first_items(earlier.size + shown.size) == earlier + shown
+    expect kept.last_items(1) == round_lines(next.stdout)
+  })
+}
+
+test "a first line that's cut short doesn't spoil the file" with scenarios {
+  with_tool(() => {
+    write_file("me.txt", "")
+    _ = simulate(() => run_command("--game me.txt --seed 12"))
+    expect ["", "penny game, seed 12\n"].any(text => read_file("me.txt") == text)
+  })
+}
+
+test "zeros from a torn write are refused, and the rounds before them are left alone"
+    with scenarios {
+  torn = "penny game, seed 1\nHT\x00\x00"
+  with_tool(() => {
+    write_file("me.txt", torn)
+    expect run_command("--game me.txt", input: "H")
+      == refusal("me.txt: line 2, column 3: expected H or T")
+    expect read_file("me.txt") == torn
+  })
+}
+
+test "two runs that start together take turns or are refused" with scenarios {
+  with_tool(
+    () => check_concurrent(
+      "--game me.txt --seed 1",
+      "--game me.txt --seed 1",
+      busy: ["in use"],
+      first_input: "HHT",
+      second_input: "TH",
+    )
+  )
+}
+
+test "a piped round that can't be saved isn't shown, and ends the run" with scenarios {
+  is_full = each(true, false)
+  with_tool(() => {
+    process = start_command("--game me.txt --seed 1")
+    process.type_text("h")
+    expect becomes_true(1s, () => process.stdout() != "")
+    set_disk_fault(if is_full { :full } else { :error })
+    process.type_text("t")
+    expect process.wait_for_exit(1s) == 1
+    expect process.stdout() == "round 1: reader T, you H, you win\n"
+    expect process.stderr().starts_with("penny: me.txt: can't save: ")
+
+    set_disk_fault(:ok)
+    expect run_command("replay me.txt") == run_command("--seed 1", input: "H")
+  })
+}
+
+test "a round on the screen that can't be saved isn't shown, and ends the run" with scenarios {
+  with_tool(() => {
+    process = play_until("--game me.txt --seed 1", "h", 2)
+    set_disk_fault(:full)
+    process.type_text("tt")
+    expect process.wait_for_exit(1s) == 1
+    shown = process.terminal_output()
+    expect not shown.contains("Yours again") and not shown.contains("The reader guessed")
+    expect "{shown}{process.stderr()}".contains("penny: me.txt: can't save: the disk is full")
+    expect read_file("me.txt") == "penny game, seed 1\nH"
+  })
+}
+
+test "play stops if its file is removed meanwhile" with scenarios {
+  with_tool(() => {
+    process = start_command("--game me.txt --seed 1")
+    process.type_text("h")
+    expect becomes_true(1s, () => process.stdout() != "")
+    remove_file("me.txt")
+    process.type_text("t")
+    expect process.wait_for_exit(1s) == 1
+    expect process.stdout().lines().size == 1
+      and process.stderr().starts_with("penny: me.txt: can't save: ")
+  })
+}
+
+test "a file that may not be used is refused" with scenarios {
+  command = each("replay", "--game")
+  with_tool(() => {
+    write_file("me.txt", old_game)
+    scenarios.main_host().edit_disk((edit disk) => { disk.denied = ["me.txt"] })
+    expect run_command("{command} me.txt", input: "H") == refusal("me.txt: access is denied")
   })
 }
