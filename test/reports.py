@@ -54,7 +54,7 @@ def recount(cue, action, moves, wins):
 def share(part, whole, noun):
     places = 0 if whole < 1000 else 1
     rounded = int(Fraction(100 * 10**places * part, whole) + Fraction(1, 2)) / 10**places
-    return f"{part:,} of {whole:,} {noun}s ({rounded:.{places}f}%)"
+    return f"{part:,} of {whole:,} {noun}{'' if whole == 1 else 's'} ({rounded:.{places}f}%)"
 
 
 def check(moves, wins, report):
@@ -67,3 +67,27 @@ def check(moves, wins, report):
         assert quoted == share(len(followed), len(chances), "time"), report
         assert caught == f"The reader saw {sum(not wins[at] for at in followed):,} of those coming.", report
     return [habit[:2] for habit in habits]
+
+
+def check_sittings(moves, wins, ends, report):
+    """`ends` has the number of rounds that had been played at the end of each sitting."""
+    if len(ends) == 1:
+        assert not re.search("Sitting|Earlier|Latest", report), report
+        return
+    spans = [(f"Sitting {at + 1}", start, end) for at, (start, end) in enumerate(zip([0] + ends, ends))]
+    if len(spans) > 5:
+        spans[:-4] = [(f"Sittings 1 to {len(spans) - 4}", 0, ends[-5])]
+    assert report.split("\n\n")[1].split("\n") == [
+        f"{name}: it guessed {share(wins[start:end].count(False), end - start, 'round')}"
+        for name, start, end in spans], report
+
+    habits = re.findall(r"^\d\. (?:Overall|After (.*)), you (.*)\.\n.*\n.*\n(.*)\n(.*)$", report, re.M)
+    assert len(habits) == report.count("coming"), report
+    for cue, action, earlier, latest in habits:
+        chances, followed = recount(cue, action, moves, wins)
+        a, m = (sum(at < ends[-2] for at in rounds) for rounds in (followed, chances))
+        b, n = (sum(at >= ends[-2] for at in rounds) for rounds in (followed, chances))
+        is_clear = min(m, n) >= 10 and (a * n - b * m)**2 * (m + n) > 4 * m * n * (a + b) * (m + n - a - b)
+        remark = "" if not is_clear else ", so it's fading" if b / n < a / m else ", so it's growing"
+        assert earlier == f"   Earlier: {share(a, m, 'time') if m else 'no chances'}", report
+        assert latest == f"   Latest sitting: {share(b, n, 'time') if n else 'no chances'}{remark}", report
