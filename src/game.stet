@@ -82,6 +82,7 @@ pub fn Game.end_sitting(edit self, number: Int) {
 // Returns the breaks that come between the report's lines about sittings. A break that no round has
 // followed isn't one of them.
 pub fn Game.breaks_told(self) -> [Break] {
+  claim result.size < most_sitting_lines
   claim every stop in result { stop.is_true_of(@tally.game) }
 
   is_paused = @breaks.last()?.counted.rounds == @tally.rounds

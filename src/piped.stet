@@ -51,12 +51,19 @@ fn play_sitting(path: Path?, seed: Seed, is_quiet: Bool) -> Ending {
 }
 
 fn play_input(edit current: Game, edit saver: Saver, is_quiet: Bool) {
+  claim before Game.play_moves(_, batch, _) {
+    last Saver.save(_, moves) returned _
+      and any at in 0..moves.size { moves[at..].first_items(batch.size) == batch }
+  }
+
   var parser = Parser.new(), played = [unplayed; batch_size]
   var printer = Printer { rounds: current.tally.rounds }
   while io.read_stdin_chunk() is some(chunk) {
     parser.read(chunk, moves => {
       saver.save(moves)
-      for batch in moves.chunks(batch_size) {
+      for start in 0..moves.size by batch_size {
+        batch = moves[start..].first_items(batch_size)
+        prove moves[start..].first_items(batch.size) == batch
         current.play_moves(batch, edit played[..batch.size])
         if not is_quiet { printer.print(played[..batch.size]) }
       }

@@ -102,6 +102,27 @@ pub spec fn share(part: Int, whole: Int, noun: [u8]) -> [u8] {
     + ")"
 }
 
+pub spec fn times(followed: Int, chances: Int) -> [u8] {
+  if chances == 0 { "no chances" } else { share(followed, chances, "time") }
+}
+
+pub spec fn sittings(first: Int, last: Int) -> [u8] {
+  if first == last { return "Sitting " + decimal_with_commas(first) }
+  "Sittings " + decimal_with_commas(first) + " to " + decimal_with_commas(last)
+}
+
+// What's said of a habit that was followed a of m times earlier, and b of n in the latest sitting.
+pub spec fn remark(a: Int, m: Int, b: Int, n: Int) -> [u8] {
+  if not is_clear_change(a, m, b, n) { return "" }
+  if b * m < a * n { ", so it's fading" } else { ", so it's growing" }
+}
+
+pub spec fn is_clear_change(a: Int, m: Int, b: Int, n: Int) -> Bool {
+  m >= 10
+    and n >= 10
+    and (a * n - b * m) * (a * n - b * m) * (m + n) > 4 * m * n * (a + b) * (m + n - a - b)
+}
+
 pub spec fn percent(part: Int, whole: Int) -> [u8] {
   if whole < 1000 { return signed_decimal(nearest(100 * part, whole)) + "%" }
   tenths = nearest(1000 * part, whole)

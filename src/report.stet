@@ -53,19 +53,71 @@ fn score_lines(finished: Game, player: Str) -> List<Text> {
 
 // A blank line, and then a line for the rounds on each side of a break. One sitting has no lines.
 fn sitting_lines(finished: Game) -> List<Text> {
+  spec told = finished.breaks_told()
+  spec played = finished.tally.game
+  claim result.size == if told.is_empty() { 0 } else { told.size + 2 }
+  claim every i in 0..result.size - 1 {
+    quotes_sittings(
+      result[i + 1],
+      if i == 0 { 1 } else { told[i - 1].sittings + 1 },
+      if i < told.size { told[i].sittings } else { told[i - 1].sittings + 1 },
+      played,
+      if i == 0 { 0 } else { told[i - 1].counted.rounds },
+      if i < told.size { told[i].counted.rounds } else { played.size },
+    )
+  }
+
   breaks = finished.breaks_told()
   latest = breaks.last() else return []
   now = Break { sittings: latest.sittings + 1, counted: finished.tally.snapshot() }
-  var lines: List<Text> = [""], start = Break { sittings: 0, counted: Snapshot.new() }
-  for end in breaks + [now] {
-    lines.push(sitting_line(start, end))
-    start = end
+  stops = [Break { sittings: 0, counted: Snapshot.new() }] + breaks + [now]
+  var lines: List<Text> = [""]
+  for i in 1..stops.size {
+    invariant lines.size == i
+    invariant every k in 1..i {
+      quotes_sittings(
+        lines[k],
+        stops[k - 1].sittings + 1,
+        stops[k].sittings,
+        played,
+        stops[k - 1].counted.rounds,
+        stops[k].counted.rounds,
+      )
+    }
+
+    lines.push(sitting_line(stops[i - 1], stops[i], finished.tally.game))
   }
 
   lines
 }
 
-fn sitting_line(start: Break, end: Break) -> Text {
+// Whether a line names these sittings, and gives a recount of their rounds.
+spec fn quotes_sittings(
+  line: [u8],
+  first: Int,
+  last: Int,
+  played: [Round],
+  from: Int,
+  to: Int,
+) -> Bool {
+  opaque
+  if not (0 <= from < to <= played.size) { return false }
+  caught = played[from..to].count(round => round.move == round.guess)
+  line
+    == recount.sittings(first, last) + ": it guessed " + recount.share(caught, to - from, "round")
+}
+
+fn sitting_line(start: Break, end: Break, played: ProofOnly<List<Round>>) -> Text {
+  proved require start.is_true_of(played), end.is_true_of(played)
+  claim quotes_sittings(
+    result,
+    start.sittings + 1,
+    end.sittings,
+    played,
+    start.counted.rounds,
+    end.counted.rounds,
+  )
+
   (before, after) = (start.counted, end.counted)
   share = wording.share(after.caught - before.caught, after.rounds - before.rounds, "round")
   "{wording.sittings(start.sittings + 1, end.sittings)}: it guessed {share}"
@@ -86,6 +138,18 @@ fn habit_lines(finished: Game, player: Str) -> List<Text> {
       )
   }
 
+  claim if finished.breaks_told().last() is some(latest) {
+    every i, finding in found {
+      splits_recount(
+        result[6 * i + 6],
+        result[6 * i + 7],
+        finding.pattern,
+        finished.tally.game,
+        latest.counted.rounds,
+      )
+    }
+  }
+
   findings = discovery.find_habits(finished.tally)
   var lines: List<Text> = ["", heading(findings)]
   for i, finding in findings {
@@ -98,6 +162,18 @@ fn habit_lines(finished: Game, player: Str) -> List<Text> {
           findings[k].pattern,
           finished.tally.game,
         )
+    }
+
+    invariant if finished.breaks_told().last() is some(latest) {
+      every k in 0..i {
+        splits_recount(
+          lines[6 * k + 6],
+          lines[6 * k + 7],
+          findings[k].pattern,
+          finished.tally.game,
+          latest.counted.rounds,
+        )
+      }
     }
 
     lines.push("")
@@ -131,6 +207,32 @@ spec fn quotes(first: [u8], second: [u8], chances: Int, followed: Int, caught: I
         + " "
         + recount.share(followed, chances, "time")
     and second == "   The reader saw " + decimal_with_commas(caught) + " of those coming."
+}
+
+// Whether two lines give a recount of a habit before the latest sitting's start, and from there on.
+spec fn splits_recount(
+  first: [u8],
+  second: [u8],
+  pattern: Pattern,
+  played: [Round],
+  start: Int,
+) -> Bool {
+  if not (0 <= start <= played.size) { return false }
+  (a, m) = (pattern.recount(played[..start], :followed), pattern.recount(played[..start], :chances))
+  splits(
+    first,
+    second,
+    a,
+    m,
+    pattern.recount(played, :followed) - a,
+    pattern.recount(played, :chances) - m,
+  )
+}
+
+spec fn splits(first: [u8], second: [u8], a: Int, m: Int, b: Int, n: Int) -> Bool {
+  opaque
+  first == "   Earlier: " + recount.times(a, m)
+    and second == "   Latest sitting: " + recount.times(b, n) + recount.remark(a, m, b, n)
 }
 
 fn title(number: Int, pattern: Pattern, player: Str) -> Text {
@@ -183,6 +285,16 @@ fn bar(filled: Int) -> Text { "█".repeat(filled) + "░".repeat(bar_width - fi
 
 // Compares a habit's figures before the latest sitting with what that sitting added to them.
 fn progress_lines(earlier: Figures, overall: Figures) -> List<Text> {
+  claim result.size == 2
+    and splits(
+      result[0],
+      result[1],
+      earlier.followed,
+      earlier.chances,
+      overall.followed - earlier.followed,
+      overall.chances - earlier.chances,
+    )
+
   (a, m) = (earlier.followed, earlier.chances)
   (b, n) = (overall.followed - a, overall.chances - m)
   remark = if trend.between(a, m, b, n) is some(change) { ", so it's {change.name}" } else { "" }

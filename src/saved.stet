@@ -65,6 +65,16 @@ fn open_log(path: Path) -> io.Appender {
 
 // Call this before the moves are played, so that no result is seen until its round is saved.
 pub fn Saver.save(edit self, moves: [Side]) {
+  claim if succeeds and (old @log) is some(before) and moves.size > 0 {
+    spec line_end: [u8] = if old @owes_line_end { "\n" } else { "" }
+    @log is some(after)
+      and after.added
+        == before.added
+          + line_end
+          + moves.map(move => if move is :heads { u8('H') } else { u8('T') })
+      and after.synced_size == after.size
+  }
+
   edit log = @log else return
   if moves.is_empty() { return }
   if @owes_line_end { append(edit log, "\n") }

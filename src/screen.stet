@@ -30,6 +30,8 @@ const faint = Style { dim: true }
 
 // Plays until the player finishes or is interrupted, or a move can't be saved.
 pub fn play(edit current: Game, edit saver: Saver) -> ui.Ending {
+  claim before Game.play(_, move) { last Saver.save(_, moves) returned _ and moves == [move] }
+
   var recent = current.last_rounds(rounds_shown), unsaved: Problem? = none
   (ending, received) = terminal.full_screen(time_to_stop, display => with ScreenIo = display.io() {
     ui.run_without_undo(

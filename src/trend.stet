@@ -1,5 +1,6 @@
 // Whether a habit has clearly changed.
 import big { Integer }
+import ./recount
 
 pub type Trend = fading | growing
 
@@ -9,6 +10,11 @@ const fewest_chances = 10
 // if the two shares are over two standard deviations apart.
 pub fn between(a: Int, m: Int, b: Int, n: Int) -> Trend? {
   require 0 <= a <= m, 0 <= b <= n
+  claim (result is not none) == recount.is_clear_change(a, m, b, n)
+
+  // Nobody is told that a habit went the way that it didn't.
+  claim if result == :fading { b * m < a * n }
+  claim if result == :growing { b * m > a * n }
 
   if m < fewest_chances or n < fewest_chances { return none }
 

@@ -23,10 +23,14 @@ pub fn share(part: Int, whole: Int, noun: Str) -> Text {
 
 // How often a habit was followed, as in "3 of 4 times (75%)".
 pub fn times(followed: Int, chances: Int) -> Text {
+  claim result == recount.times(followed, chances)
+
   if chances == 0 { "no chances" } else { share(followed, chances, "time") }
 }
 
 pub fn sittings(first: Int, last: Int) -> Text {
+  claim result == recount.sittings(first, last)
+
   if first == last { return "Sitting {first.with_commas()}" }
   "Sittings {first.with_commas()} to {last.with_commas()}"
 }
