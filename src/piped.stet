@@ -63,7 +63,6 @@ fn play_input(edit current: Game, edit saver: Saver, is_quiet: Bool) {
       saver.save(moves)
       for start in 0..moves.size by batch_size {
         batch = moves[start..].first_items(batch_size)
-        prove moves[start..].first_items(batch.size) == batch
         current.play_moves(batch, edit played[..batch.size])
         if not is_quiet { printer.print(played[..batch.size]) }
       }

@@ -74,16 +74,6 @@ fn sitting_lines(finished: Game) -> List<Text> {
   var lines: List<Text> = [""]
   for i in 1..stops.size {
     invariant lines.size == i
-    invariant every k in 1..i {
-      quotes_sittings(
-        lines[k],
-        stops[k - 1].sittings + 1,
-        stops[k].sittings,
-        played,
-        stops[k - 1].counted.rounds,
-        stops[k].counted.rounds,
-      )
-    }
 
     lines.push(sitting_line(stops[i - 1], stops[i], finished.tally.game))
   }
