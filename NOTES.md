@@ -1,14 +1,9 @@
 # Notes
 
 ## Open questions
-- Does a run that plays no round start a game? For now it writes the first line, which fixes the seed.
-- Is an empty file a saved game for `replay`? For now it's one with no rounds, since a run that's
-  killed as it starts can leave one.
-- Do the numbers of sittings have commas? For now they do, like the report's other figures:
-  `Sittings 1 to 1,996`.
-- Must the file open after a power cut, as it does after a kill? A cut in the middle of a write can
-  leave zeros at its end on some disks. For now those are refused like any bad byte, and have to be
-  removed by hand. The rounds that were shown are all before them.
+- Should `--report` replace a saved game? The ticket says that it replaces whatever is there, but that
+  would lose the game's rounds, against rule 9. So for now a saved game counts as a file that can't be
+  written, whether it's this run's game or another.
 
 ## Rules that must always hold
 1. The reader doesn't cheat: its guess is fixed before I choose, and my choice can't change it. At no
@@ -25,6 +20,8 @@
 8. Every figure about a sitting is what I'd get by recounting by hand.
 9. No round whose result I've seen is lost or changed, even if the program is killed, and the file
    still opens.
+10. The report in the `--report` file is the one that was printed, byte for byte.
+11. That file never holds part of a report, even if writing fails or the program is killed.
 
 ## Other rules
 - The reader wins a round when its guess matches. A win or a loss in the report is the player's.
@@ -64,10 +61,14 @@
 - Each run that plays a round of a saved game is a sitting, and so is each line of its file that has a
   move. Those moves are read as from a pipe, and the last line needn't be ended.
 - The file's first line has to be just as the program writes it, but may end with CR LF.
+- A run that plays no round still starts a game: it writes the first line, which fixes the seed. An
+  empty file replays as a game with no rounds.
+- Zeros that a power cut leaves in the file are refused like any bad byte.
 - A round is saved before it's shown, so a run that's killed may have saved rounds that it never
   showed. They count as played. If saving fails, the run says why, and exits with 1 and no report.
 - With two sittings or more, the report has a line for each. With over five, all but the latest four
-  share the first line. A habit's chance belongs to the sitting of its move, wherever its cue began.
+  share the first line. Their numbers have commas, as in `Sittings 1 to 1,996`. A habit's chance
+  belongs to the sitting of its move, wherever its cue began.
 - A habit is fading or growing only for a clear change: with a of m earlier and b of n in the latest
   sitting, m and n are both at least 10, and (an − bm)²(m + n) > 4mn(a + b)(m + n − a − b).
 - A file is refused, and left untouched, for a wrong first line or a bad byte, if another run is
@@ -78,3 +79,11 @@
   began. `--game` with `replay` or `bots`, and `--quiet` with `bots`, are bad command lines.
 - A game of three million rounds opens in seconds, in about the memory of a short one, however many
   sittings it has.
+- `--report FILE` saves each report that's printed, also after Ctrl-C on the screen and for "No rounds
+  were played." FILE gets just the report, in UTF-8, with its last line end. It's created, or replaced
+  without asking. With the league, which has no report, that's a bad command line.
+- A run that ends with no report, or whose output is lost, leaves FILE as it was, or missing.
+- If FILE can't be written, the report is printed all the same. The run then gives `penny: FILE: ` and
+  the reason on standard error, and exits with 1, even after Ctrl-C.
+- A report never replaces a file that has a saved game's first line, even if the rest is damaged, or
+  one that can't be read to find out. It does replace an empty file.
