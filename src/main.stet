@@ -16,6 +16,7 @@ import ./wording
 data Options {
   seed: Int?,           // repeat a run exactly
   game: cli.File?,      // keep the game that's played in this file, and carry on from it
+  report: cli.File?,    // write the report to this file as well
   quiet: Bool = false,  // print only the report, for a replay or for moves from a pipe or a file
   command: Command?,
 }
@@ -33,21 +34,21 @@ data Bots {
 type Rounds = Int where it >= 1, "has to be at least 1"
 
 Options is cli.Cli {
-  game as "--game FILE", quiet as "-q --quiet", command as "COMMAND"
+  game as "--game FILE", report as "--report FILE", quiet as "-q --quiet", command as "COMMAND"
 }
 
 Bots is cli.Cli { opponent as "OPPONENT", rounds as "-n --rounds" }
 
-fn run_game(path: Path?, seed: Seed, is_quiet: Bool) -> u8 {
+fn run_game(path: Path?, seed: Seed, is_quiet: Bool, report_file: cli.File?) -> u8 {
   if Terminal.is_terminal(:input) and Terminal.is_terminal(:output) {
-    run_on_screen(path, seed)
+    run_on_screen(path, seed, report_file)
   } else {
-    run_piped(path, seed, is_quiet)
+    run_piped(path, seed, is_quiet, report_file)
   }
 }
 
 // The report is printed after the screen has closed, so that it stays in the scrollback.
-fn run_on_screen(path: Path?, seed: Seed) -> u8 {
+fn run_on_screen(path: Path?, seed: Seed, report_file: cli.File?) -> u8 {
   var (current, saver) = saved.resume(path, seed)
   ending = screen.play(edit current, edit saver) catch e {
     if e is Problem(problem) { fail problem }
@@ -55,19 +56,18 @@ fn run_on_screen(path: Path?, seed: Seed) -> u8 {
   }
 
   saver.finish()
-  Console.print(report.describe(current, "you"))
+  exit_code = give_report(report.describe(current, "you"), report_file)
   match ending {
-    :quit => 0
-    :interrupted => 130  // This is how a shell reports Ctrl-C.
+    :interrupted if exit_code == 0 => 130  // This is how a shell reports Ctrl-C.
+    :interrupted | :quit => exit_code
   }
 }
 
-fn run_piped(path: Path?, seed: Seed, is_quiet: Bool) -> u8 {
+fn run_piped(path: Path?, seed: Seed, is_quiet: Bool, report_file: cli.File?) -> u8 {
   match piped.play(path, seed, is_quiet) {
     :finished(current, new_rounds) => {
       if not is_quiet and new_rounds > 0 { Console.print("") }
-      Console.print(report.describe(current, "you"))
-      0
+      give_report(report.describe(current, "you"), report_file)
     }
     :not_a_move(at) => io.report(1, "penny: {system.unquoted_line(at.message())}")
     :unreadable(reason) => io.report(1, "penny: {reason}")
@@ -75,10 +75,20 @@ fn run_piped(path: Path?, seed: Seed, is_quiet: Bool) -> u8 {
   }
 }
 
-fn run_replay(path: Path, seed: Seed, is_quiet: Bool) -> u8 {
+fn run_replay(path: Path, seed: Seed, is_quiet: Bool, report_file: cli.File?) -> u8 {
   finished = piped.replay(path, seed, is_quiet)
   if not is_quiet and finished.tally.rounds > 0 { Console.print("") }
-  Console.print(report.describe(finished, "you"))
+  give_report(report.describe(finished, "you"), report_file)
+}
+
+// Prints a report, and then saves it if there's a file for it. Returns the exit code.
+fn give_report(text: Str, report_file: cli.File?) -> u8 {
+  Console.print(text)
+  file = report_file else return 0
+
+  // A report that wasn't printed isn't saved. The runtime tells of lost output at the exit.
+  if Stdout.flush() is :failed(_) { return 0 }
+  io.save(file.path(), "{text}\n") catch e { return refuse(file, :failed(e)) }
   0
 }
 
@@ -101,11 +111,11 @@ fn run_league(rounds: Rounds, seed: Int) {
   }
 }
 
-fn run_duel(opponent: Opponent, rounds: Rounds, seed: Int) {
+fn run_duel(opponent: Opponent, rounds: Rounds, seed: Int, report_file: cli.File?) -> u8 {
   Console.print("Playing {opponent.name} with seed {seed}. It {opponent.planted}.\n")
   var current = Game.new(seed)
   current.play_opponent(opponent, rounds, seed)
-  Console.print(report.describe(current, "it"))
+  give_report(report.describe(current, "it"), report_file)
 }
 
 fn main() -> u8 {
@@ -116,16 +126,29 @@ fn main() -> u8 {
   }
 
   match options.command else :play {
-    :play => return run_game(options.game?.path(), seed, options.quiet) catch problem {
+    :play => return run_game(
+      options.game?.path(),
+      seed,
+      options.quiet,
+      options.report,
+    ) catch problem {
       refuse(options.game else panic("only a file has problems"), problem)
     }
     :replay(_) | :bots(_) if options.game is not none =>
       return cli.report(cli.invalid("penny", "--game is only for play"))
-    :replay(file) => return run_replay(file.path(), seed, options.quiet) catch problem {
+    :replay(file) => return run_replay(
+      file.path(),
+      seed,
+      options.quiet,
+      options.report,
+    ) catch problem {
       refuse(file, problem)
     }
     :bots(_) if options.quiet => return cli.report(cli.invalid("penny", "--quiet isn't for bots"))
-    :bots(Bots { opponent: some(opponent), rounds }) => run_duel(opponent, rounds, seed.value)
+    :bots(Bots { opponent: some(opponent), rounds }) =>
+      return run_duel(opponent, rounds, seed.value, options.report)
+    :bots(_) if options.report is not none =>
+      return cli.report(cli.invalid("penny", "--report isn't for the league"))
     :bots(Bots { opponent: none, rounds }) => run_league(rounds, seed.value)
   }
 

@@ -1,0 +1,189 @@
+// These tests of --report run the real main on a simulated machine.
+import server/scenarios {
+  CommandResult, becomes_true, read_file, run_command, start_command, write_file,
+}
+import ./main
+
+fn with_tool(scene: fn()) { scenarios.run(main.main, autostart: false, scene) }
+
+const seven_loop = "hhthttt".repeat(4)
+
+const seven_loop_report = """
+  The reader guessed 21 of 28 rounds (75%).
+  That's more than luck.
+  It put most trust in the heads and tails of the last 3 rounds.
+
+  The most telling habit:
+
+  1. Overall, you played the same side as 7 rounds before.
+     ████████████████████ 21 of 21 times (100%)
+     The reader saw 20 of those coming.
+
+  """
+
+const no_rounds = "No rounds were played.\n"
+const shopping_list = "Shopping list\n" + "eggs, milk and bread\n".repeat(40)
+
+test "the file gets the latest report, without the rounds" with scenarios {
+  short_report = """
+    The reader guessed 0 of 4 rounds (0%).
+    A tossed coin might have done the same.
+
+    No habit stands out.
+
+    """
+  first_two = "round 1: reader T, you H, you win\nround 2: reader H, you T, you win\n"
+  next_two = "round 3: reader H, you T, you win\nround 4: reader T, you H, you win\n"
+  with_tool(() => {
+    expect run_command(
+      "play --quiet --seed 1 --report r.txt",
+      input: "{seven_loop.upper_ascii()}\n",
+    ) == CommandResult { stdout: seven_loop_report }
+    expect read_file("r.txt") == seven_loop_report
+
+    expect run_command("--seed 1 --report r.txt", input: "ht th\n")
+      == CommandResult { stdout: "{first_two}{next_two}\n{short_report}" }
+    expect read_file("r.txt") == short_report
+
+    expect run_command("--seed 1 --report r.txt", input: "HTx\n") == CommandResult {
+      exit_code: 1,
+      stdout: first_two,
+      stderr: "penny: line 1, column 3: expected H or T\n",
+    }
+
+    expect read_file("r.txt") == short_report
+
+    expect run_command("--report r.txt") == CommandResult { stdout: no_rounds }
+    expect read_file("r.txt") == no_rounds
+  })
+}
+
+test "a saved game's report replaces a longer file, and replay writes the same" with scenarios {
+  earlier = "THTTHHTHHTTHTHTHTHTTHTHTHTHHTHHHTTHTHHTTTHTHTHTHTHTHTHTHTHHTHTHTHTHTHHTHHHTHTHTH"
+  latest = "HHTTHTTTHHHTHTHTTTHTTTHTTTHTHHTHHTTTTTHTHHTHHHHTHH\n"
+  expected = """
+    The reader guessed 86 of 130 rounds (66%).
+    That's more than luck.
+    It put most trust in the balance of switches and repeats.
+
+    Sitting 1: it guessed 61 of 80 rounds (76%)
+    Sitting 2: it guessed 25 of 50 rounds (50%)
+
+    The most telling habit:
+
+    1. Overall, you switched sides.
+       █████████████░░░░░░░ 89 of 129 times (69%)
+       The reader saw 82 of those coming.
+       Earlier: 63 of 79 times (80%)
+       Latest sitting: 26 of 50 times (52%), so it's fading
+
+    """
+  with_tool(() => {
+    write_file("me.txt", "penny game, seed 1\n{earlier}\n")
+    write_file("r.txt", shopping_list)
+    expect run_command("--game me.txt --report r.txt --quiet", input: latest)
+      == CommandResult { stdout: expected }
+    expect read_file("r.txt") == expected
+
+    expect run_command("replay me.txt --quiet --report again.txt")
+      == CommandResult { stdout: expected }
+    expect read_file("again.txt") == expected
+
+    expect run_command("replay me.txt --report loud.txt") == run_command("replay me.txt")
+    expect read_file("loud.txt") == expected
+  })
+}
+
+test "an opponent's report is saved without the line before it" with scenarios {
+  playing = "Playing sulky with seed 1. It switches 90% of the time after two losses.\n\n"
+  expected = """
+    The reader guessed 358 of 500 rounds (72%).
+    That's more than luck.
+    It put most trust in the wins and losses of the last 2 rounds.
+
+    The most telling habit:
+
+    1. After two losses in a row, it switched sides.
+       ██████████████████░░ 262 of 291 times (90%)
+       The reader saw 261 of those coming.
+
+    """
+  with_tool(() => {
+    expect run_command("bots sulky --rounds 500 --seed 1 --report sulky.txt")
+      == CommandResult { stdout: playing + expected }
+    expect read_file("sulky.txt") == expected
+  })
+}
+
+test "the league has no report to save" with scenarios {
+  with_tool(() => {
+    refused = run_command(each("bots --rounds 500 --report league.txt", "--report league.txt bots"))
+    expect refused.exit_code == 2 and refused.stdout == "" and refused.stderr.contains("--report")
+    expect read_file("league.txt") is none
+  })
+}
+
+// Plays the loop on the screen and presses `key`. Returns the exit code, and all that was shown.
+fn play_on_screen(arguments: Str, key: Str) -> (Int?, Text) {
+  process = start_command("--seed 1 {arguments}", has_terminal: true)
+  expect becomes_true(1s, () => process.terminal_output().contains("My guess is sealed"))
+  process.type_text(seven_loop + key)
+  exit_code = process.wait_for_exit(1s)
+  (exit_code, process.terminal_output().replace("\r\n", "\n"))
+}
+
+test "on the screen, q and Ctrl-C both save the plain report" with scenarios {
+  (key, expected_code) = each(("q", 0), ("\x03", 130))
+  game = each("", " --game me.txt")
+  with_tool(() => {
+    (exit_code, shown) = play_on_screen("--report r.txt{game}", key)
+    expect exit_code == expected_code and shown.ends_with(seven_loop_report)
+    expect read_file("r.txt") == seven_loop_report
+  })
+}
+
+test "a run with no report leaves the file as it was, or missing" with scenarios {
+  (command, exit_code) = each(
+    ("play", 1),
+    ("--game bad.txt", 1),
+    ("replay missing.txt", 1),
+    ("replay me.txt --seed 2", 2),
+    ("bots sulky -q", 2),
+  )
+  before: Text? = each(none, shopping_list)
+  with_tool(() => {
+    write_file("bad.txt", "HT\n")
+    write_file("me.txt", "penny game, seed 1\n")
+    if before is some(text) { write_file("r.txt", text) }
+    expect run_command("{command} --report r.txt", input: "HT?").exit_code == exit_code
+    expect read_file("r.txt") == before
+  })
+}
+
+test "if the file can't be written, the report is still printed" with scenarios {
+  command = each("--seed 1", "replay games/me.txt", "bots sulky -n 20 --seed 1")
+  (file, reason) = each(
+    ("nowhere/r.txt", "no such file or folder"),
+    ("games", "it's a folder"),
+    ("locked.txt", "access is denied"),
+  )
+  with_tool(() => {
+    write_file("games/me.txt", "penny game, seed 1\nHT\n")
+    write_file("locked.txt", shopping_list)
+    scenarios.main_host().edit_disk((edit disk) => { disk.denied = ["locked.txt"] })
+    expect run_command("{command} --report {file}") == CommandResult {
+      exit_code: 1,
+      stdout: run_command(command).stdout,
+      stderr: "penny: {file}: {reason}\n",
+    }
+  })
+}
+
+test "on the screen, a file that can't be written gives 1, even after Ctrl-C" with scenarios {
+  key = each("q", "\x03")
+  with_tool(() => {
+    (exit_code, shown) = play_on_screen("--report nowhere/r.txt", key)
+    expect exit_code == 1
+    expect shown.ends_with("{seven_loop_report}penny: nowhere/r.txt: no such file or folder\n")
+  })
+}
