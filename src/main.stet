@@ -88,7 +88,7 @@ fn give_report(text: Str, report_file: cli.File?) -> u8 {
 
   // A report that wasn't printed isn't saved. The runtime tells of lost output at the exit.
   if Stdout.flush() is :failed(_) { return 0 }
-  io.save(file.path(), "{text}\n") catch e { return refuse(file, :failed(e)) }
+  saved.overwrite(file.path(), "{text}\n") catch problem { return refuse(file, problem) }
   0
 }
 

@@ -1,6 +1,6 @@
 // These tests of --report run the real main on a simulated machine.
 import server/scenarios {
-  CommandResult, becomes_true, read_file, run_command, start_command, write_file,
+  CommandResult, becomes_true, check_concurrent, read_file, run_command, start_command, write_file,
 }
 import ./main
 
@@ -185,5 +185,95 @@ test "on the screen, a file that can't be written gives 1, even after Ctrl-C" wi
     (exit_code, shown) = play_on_screen("--report nowhere/r.txt", key)
     expect exit_code == 1
     expect shown.ends_with("{seven_loop_report}penny: nowhere/r.txt: no such file or folder\n")
+  })
+}
+
+const saved_game = "penny game, seed 1\nHHTH\n"
+
+fn kept_from_report(printed: Str, file: Str) -> CommandResult {
+  CommandResult {
+    exit_code: 1,
+    stdout: printed,
+    stderr: "penny: {file}: a report can't replace a saved game\n",
+  }
+}
+
+test "a report doesn't replace the run's own game, however it's spelled" with scenarios {
+  file = each("me.txt", "./me.txt")
+  is_new = each(true, false)
+  with_tool(() => {
+    if not is_new { write_file("me.txt", saved_game) }
+    played = run_command("--game me.txt --seed 1 -q --report {file}", input: "TT")
+    expect played == kept_from_report(run_command("replay me.txt -q").stdout, file)
+    expect run_command("replay me.txt -q --report {file}") == played
+    expect read_file("me.txt")
+      == if is_new { "penny game, seed 1\nTT\n" } else { "{saved_game}TT\n" }
+  })
+}
+
+test "Ctrl-C on the screen doesn't put the report over the game" with scenarios {
+  with_tool(() => {
+    expect play_on_screen("--game me.txt --report me.txt", "\x03").0 == 1
+    expect run_command("replay me.txt -q") == CommandResult { stdout: seven_loop_report }
+  })
+}
+
+test "a report doesn't replace another game, even a damaged one or one with no rounds"
+    with scenarios {
+  command = each("play", "--game other.txt", "bots sulky -n 20 --seed 1")
+  text = each(
+    saved_game,
+    "penny game, seed {Int.min_value()}\r\n{"HT".repeat(100)}",
+    "penny game, seed 1\nHT\x00\x00",
+    "penny game, seed 1",
+  )
+  with_tool(() => {
+    write_file("me.txt", text)
+    expect run_command("{command} --report me.txt")
+      == kept_from_report(run_command(command).stdout, "me.txt")
+    expect read_file("me.txt") == text
+  })
+}
+
+test "a game that's being played goes on after a report is aimed at it" with scenarios {
+  with_tool(() => {
+    player = start_command("--game me.txt --seed 1")
+    player.type_text("h")
+    expect becomes_true(1s, () => player.stdout() != "")
+    expect run_command("--report me.txt") == kept_from_report(no_rounds, "me.txt")
+    player.type_text("t")
+    player.close_input()
+    expect player.wait_for_exit(1s) == 0
+    expect read_file("me.txt") == "penny game, seed 1\nHT\n"
+  })
+}
+
+test "a file that only looks like a game is replaced" with scenarios {
+  text = each("", "HHTH\n", "penny game, seed catalogue\n", "\n{saved_game}", "é".repeat(100))
+  with_tool(() => {
+    write_file("r.txt", text)
+    expect run_command("--report r.txt") == CommandResult { stdout: no_rounds }
+    expect read_file("r.txt") == no_rounds
+  })
+}
+
+test "a report doesn't replace a game that starts while it's being saved" with scenarios {
+  is_empty = each(false, true)
+  with_tool(() => {
+    if is_empty { write_file("me.txt", "") }
+    check_concurrent(
+      "--report me.txt",
+      "--game me.txt --seed 1",
+      busy: ["in use", "busy"],
+      second_input: "HT",
+    )
+  })
+}
+
+test "two runs that save at once leave the whole report of one" with scenarios {
+  before: Text? = each(none, "", shopping_list)
+  with_tool(() => {
+    if before is some(text) { write_file("r.txt", text) }
+    check_concurrent("-q --seed 1 --report r.txt", "--report r.txt", first_input: seven_loop)
   })
 }

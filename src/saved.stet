@@ -14,6 +14,7 @@ pub type Problem =
   | not_a_move(NotAMove)
   | other_seed(Int)
   | in_use
+  | holds_game
   | failed(io.Error)
   | unsaved(io.Error)
 
@@ -23,6 +24,7 @@ pub fn Problem.message(self) -> Text {
     :not_a_move(at) => at.message()
     :other_seed(seed) => "this game's seed is {seed}"
     :in_use => "in use"
+    :holds_game => "a report can't replace a saved game"
     :failed(e) => "{e.reason}"
     :unsaved(e) => "can't save: {e.reason}"
   }
@@ -103,6 +105,33 @@ pub fn replay(path: Path, seed: Seed, show: fn([Round])) -> Game {
   load(file, seed, show)
 }
 
+// Puts `text` in place of whatever is at `path`, all at once, unless that's a saved game.
+pub fn overwrite(path: Path, text: Str) {
+  save_unless_game(path, text) catch io.Error(reason) { fail Problem.failed(reason) }
+}
+
+fn save_unless_game(path: Path, text: Str) {
+  match io.stat(path) {
+    // A game can't start in a file that has something else in it, so one look is enough.
+    some(stat) if stat.kind is :file and stat.size > 0 => {
+      file = io.open(path)
+      refuse_game(opening_of(file, file.size()))
+      io.save(path, text)
+    }
+    some(stat) if stat.kind is not :file => io.save(path, text)
+
+    // Another run may start a game in a missing or empty file meanwhile, which `update` notices.
+    else => io.update(path, contents => {
+      refuse_game(contents else [])
+      copy text.bytes
+    })
+  }
+}
+
+fn refuse_game(contents: [u8]) {
+  if seed_in(contents.cut('\n').0) is not none { fail Problem.holds_game }
+}
+
 // The file is read twice, a chunk at a time. Marking a break is too slow to do for millions of
 // sittings, so the first reading finds the few that the report needs.
 fn load(file: io.File, seed: Seed, show: fn([Round])) -> Game {
@@ -126,7 +155,7 @@ fn survey(file: io.File, seed: Seed) -> Survey {
   if stat.kind is not :file { fail file.error(:not_file) }
   if stat.size == 0 { return Survey { seed: seed.value } }
 
-  opening = file.read_exact(0, min(stat.size, first_line_room)) else fail file.error(:changed)
+  opening = opening_of(file, stat.size)
   (line, rest) = opening.cut('\n')
   saved_seed = seed_in(line) else fail Problem.not_a_game
   if seed.is_chosen and seed.value != saved_seed { fail Problem.other_seed(saved_seed) }
@@ -139,6 +168,10 @@ const before_seed = "penny game, seed "
 
 // This is more than a first line takes with any seed.
 const first_line_room = 64
+
+fn opening_of(file: io.File, size: Size) -> List<u8> {
+  file.read_exact(0, min(size, first_line_room)) else fail file.error(:changed)
+}
 
 fn first_line(seed: Int) -> Text { "{before_seed}{seed}" }
 
