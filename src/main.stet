@@ -83,11 +83,21 @@ fn run_replay(path: Path, seed: Seed, is_quiet: Bool, report_file: cli.File?) ->
 
 // Prints a report, and then saves it if there's a file for it. Returns the exit code.
 fn give_report(text: Str, report_file: cli.File?) -> u8 {
+  claim before saved.overwrite(_, contents) {
+    last Console.print(printed) returned _ and contents.bytes == printed.bytes + "\n".bytes
+  }
+
+  claim if result == 0 and report_file is not none { saved.overwrite returned _ }
+  claim never uses files except [saved.overwrite]
+
   Console.print(text)
   file = report_file else return 0
 
-  // A report that wasn't printed isn't saved. The runtime tells of lost output at the exit.
-  if Stdout.flush() is :failed(_) { return 0 }
+  // A report that wasn't printed isn't saved. These are the runtime's code and words for that.
+  if Stdout.flush() is :failed(_) {
+    return io.report(101, "The program couldn't write its standard output.")
+  }
+
   saved.overwrite(file.path(), "{text}\n") catch problem { return refuse(file, problem) }
   0
 }

@@ -1,6 +1,7 @@
 // These tests of --report run the real main on a simulated machine.
 import server/scenarios {
-  CommandResult, becomes_true, check_concurrent, read_file, run_command, start_command, write_file,
+  CommandResult, becomes_true, check_concurrent, read_file, run_command, set_disk_fault,
+  start_command, write_file,
 }
 import ./main
 
@@ -275,5 +276,46 @@ test "two runs that save at once leave the whole report of one" with scenarios {
   with_tool(() => {
     if before is some(text) { write_file("r.txt", text) }
     check_concurrent("-q --seed 1 --report r.txt", "--report r.txt", first_input: seven_loop)
+  })
+}
+
+test "whatever fails, the file is as it was or has the whole report" with scenarios {
+  before: Text? = each(none, "", shopping_list)
+  with_tool(() => {
+    if before is some(text) { write_file("r.txt", text) }
+    ended = simulate(() => run_command("-q --seed 1 --report r.txt", input: seven_loop))
+    after = read_file("r.txt")
+    expect after == seven_loop_report or (after == before and ended.exit_code != 0)
+    if after != before { expect ended.stdout == seven_loop_report }
+
+    expect run_command("--report r.txt") == CommandResult { stdout: no_rounds }
+    expect read_file("r.txt") == no_rounds
+  })
+}
+
+test "a full disk leaves the file as it was, and the report is still printed" with scenarios {
+  before: Text? = each(none, "", shopping_list)
+  with_tool(() => {
+    if before is some(text) { write_file("r.txt", text) }
+    set_disk_fault(:full)
+    expect run_command("--report r.txt") == CommandResult {
+      exit_code: 1,
+      stdout: no_rounds,
+      stderr: "penny: r.txt: the disk is full\n",
+    }
+
+    expect read_file("r.txt") == before
+    set_disk_fault(:ok)
+  })
+}
+
+test "whatever fails, a report doesn't replace a saved game" with scenarios {
+  is_playing_it = each(false, true)
+  with_tool(() => {
+    write_file("me.txt", saved_game)
+    command = if is_playing_it { "--game me.txt --report me.txt" } else { "--report me.txt" }
+    expect simulate(() => run_command(command, input: "T")).exit_code != 0
+    after = read_file("me.txt") else panic("the game is gone")
+    expect if is_playing_it { after.starts_with(saved_game) } else { after == saved_game }
   })
 }

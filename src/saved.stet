@@ -107,6 +107,11 @@ pub fn replay(path: Path, seed: Seed, show: fn([Round])) -> Game {
 
 // Puts `text` in place of whatever is at `path`, all at once, unless that's a saved game.
 pub fn overwrite(path: Path, text: Str) {
+  // These are the two calls that write a file all at once.
+  claim never uses files except [files.read, io.save, io.update]
+  claim if succeeds { io.save returned _ or io.update returned _ }
+  claim before io.save(_, data) { data == text.bytes }
+
   save_unless_game(path, text) catch io.Error(reason) { fail Problem.failed(reason) }
 }
 
@@ -122,6 +127,8 @@ fn save_unless_game(path: Path, text: Str) {
 
     // Another run may start a game in a missing or empty file meanwhile, which `update` notices.
     else => io.update(path, contents => {
+      claim if succeeds { result == text.bytes }
+
       refuse_game(contents else [])
       copy text.bytes
     })

@@ -1,0 +1,79 @@
+#!/usr/bin/env python3
+"""Tries --report with what the simulated machine lacks: a real terminal, links, devices, a write that's
+cut short and output that's lost. Also saves the report of a game of three million rounds."""
+import os
+import pty
+import random
+import resource
+import signal
+import subprocess
+from pathlib import Path
+
+PROGRAM = os.environ["PROGRAM"]
+NO_ROUNDS = b"No rounds were played.\n"
+OLD = b"Shopping list\n"
+report, game = Path("r.txt"), Path("me.txt")
+
+
+def run(*args, moves=b"", stdout=subprocess.PIPE, **options):
+    return subprocess.run([PROGRAM, *args], input=moves, stdout=stdout, stderr=subprocess.PIPE, timeout=60,
+                          **options)
+
+
+def refuses(name):
+    ended = run("--report", name)
+    return (ended.returncode, ended.stdout) == (1, NO_ROUNDS) and ended.stderr.startswith(f"penny: {name}: ".encode())
+
+
+# Ctrl-C on the screen.
+keyboard, terminal = pty.openpty()
+with subprocess.Popen([PROGRAM, "--seed", "1", "--report", report], stdin=terminal, stdout=terminal,
+                      env={**os.environ, "TERM": "xterm"}) as player:
+    os.close(terminal)
+    shown = b""
+    while b"Heads or tails?" not in shown:
+        shown += os.read(keyboard, 65536)
+    os.write(keyboard, b"hhthttt" * 4 + b"\x03")
+    while not shown.endswith(b"of those coming.\r\n"):
+        shown += os.read(keyboard, 65536)
+assert player.returncode == 130
+assert report.read_bytes() == shown[shown.index(b"The reader guessed 21 of 28 rounds (75%)."):].replace(b"\r", b"")
+
+# A long game, from a pipe and replayed.
+moves = "".join(random.Random(1).choices("HT", weights=[3, 2], k=3_000_000)).encode()
+played = run("--game", game, "--seed", "1", "--report", report, moves=moves, check=True)
+assert report.read_bytes() == played.stdout.split(b"\n\n", 1)[1]
+assert run("replay", game, "-q", "--report", "again.txt", check=True).stdout == report.read_bytes()
+assert Path("again.txt").read_bytes() == report.read_bytes()
+
+# A link doesn't hide a game, and otherwise it's followed.
+os.symlink(game, "soft.txt")
+os.link(game, "hard.txt")
+assert refuses("soft.txt") and refuses("hard.txt")
+assert game.read_bytes() == b"penny game, seed 1\n" + moves + b"\n"
+os.symlink("elsewhere.txt", "link.txt")
+for _ in range(2):
+    run("--report", "link.txt", check=True)
+    assert os.path.islink("link.txt") and Path("elsewhere.txt").read_bytes() == NO_ROUNDS
+
+# A pipe that nobody reads doesn't hold the run up.
+os.mkfifo("pipe")
+assert refuses("pipe")
+assert run("--report", os.devnull, check=True).stdout == NO_ROUNDS
+
+# The write stops after ten bytes.
+report.write_bytes(OLD)
+for name in [report, "missing.txt"]:
+    ended = run("--report", name, preexec_fn=lambda: resource.setrlimit(resource.RLIMIT_FSIZE, (10, 10)))
+    assert (ended.returncode, ended.stdout) == (1, NO_ROUNDS), ended
+assert report.read_bytes() == OLD and not os.path.exists("missing.txt")
+
+# The output is lost, so no report is printed.
+unread, output = os.pipe()
+os.close(unread)
+assert run("--report", report, stdout=output).returncode == run(stdout=output).returncode == -signal.SIGPIPE
+if os.path.exists("/dev/full"):
+    with open("/dev/full", "w") as full:
+        ended, plain = run("--report", report, stdout=full), run(stdout=full)
+    assert (ended.returncode, ended.stderr) == (101, plain.stderr) and plain.returncode == 101
+assert report.read_bytes() == OLD
