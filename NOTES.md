@@ -87,3 +87,4 @@
   the reason on standard error, and exits with 1, even after Ctrl-C.
 - A report never replaces a file that has a saved game's first line, even if the rest is damaged, or
   one that can't be read to find out. It does replace an empty file.
+- If FILE is a symbolic link, the report goes where it leads. A named pipe can't be written.
