@@ -235,6 +235,50 @@ test "HHHTTT with many slips is still told as the opposite of 3 rounds before" {
   )
 }
 
+test "HT with many slips is told as switching, and not by a distance" {
+  moves = """
+    TTTTHTHTHHTTHHTTHTHHTTHTHTHHHTTTHTHTHTHTHTTTHHTTHHHTTHHTHTTTHTHHTTHTHTTHTHH
+    TTHTTTTHHHTHTTTHTHTHTHTHHHTHTTTHTHTHTHTHTHTHTHTHTHTTHHTHHHTHTTTTTHTHTHHTHHT
+    HTHTHTHHTTHTTTHHHTHTHHHTTTTHHTHTTTHTTHHTHTHTHTHTHTHHTTHTHTHTTTHTHTHTHTHHHTH
+    TTTHTHTHTTTHTHHTHHTTTTTHHHTHTHTTHTHTTHTHHHTHTTTHHHTTHHTHTTTHTTTHTHTHTHTTHHT
+    """
+  expect report_on(moves) == """
+    The reader guessed 192 of 300 rounds (64%).
+    That's more than luck.
+    It put most trust in the balance of switches and repeats.
+
+    The most telling habit:
+
+    1. Overall, you switched sides.
+       █████████████░░░░░░░ 200 of 299 times (67%)
+       The reader saw 175 of those coming.
+    """
+}
+
+test "a real copy is told beside a habit of playing heads" {
+  moves = """
+    HHTTHTHHHHTHTHHHHTHHHHHHTHHHHTHTHHHHHHTHHHHHTTHHHHHHTHHHHTHHHTHHTHHHTTHTHHH
+    THHTHHHTTHTHHHTHHHHHHTTHHHHTTTHHHHHTHHHHHHHHHHTTHHHTHHHHHTHHHHHHTHHHHHHTHHH
+    HHHTHHHHHHTHHTHHHTHHTHHHTHTTHHHHTTTHHHHTTTHHTHTTTHHTHHHHHHTHHHHHHTHTHHHHHHH
+    HHHHHHHTHHHHHHTHHTHTHTHTHHHHTHTHHHHTHTHHHHHHHHHHHHHHHHHHHHHHHHHHHHHHHHHHHHH
+    """
+  expect report_on(moves) == """
+    The reader guessed 226 of 300 rounds (75%).
+    That's more than luck.
+    It put most trust in the heads and tails of the last 8 rounds.
+
+    The most telling habits:
+
+    1. Overall, you played the same side as 7 rounds before.
+       ████████████████░░░░ 248 of 293 times (85%)
+       The reader saw 204 of those coming.
+
+    2. Overall, you played heads.
+       ███████████████░░░░░ 231 of 300 times (77%)
+       The reader saw 220 of those coming.
+    """
+}
+
 // Plays each word as a sitting. All but the last are ended.
 fn in_sittings(words: Str) -> Game {
   var current = Game.new(1, 64)

@@ -216,6 +216,59 @@ test "a game carries on from one piped sitting to the next" with scenarios {
   })
 }
 
+// The first 400 moves are heads 80% of the time, and the rest are a fair coin's.
+test "whoever gives up playing heads is told of just that, in two sittings or one" with scenarios {
+  earlier = """
+    HHHHHHHHHTHTHHHHHTHHHHHHHHHHHHHHTTTHHHHHTHHHHHTHHTHHHHHHHHHTTHHHHHTHTHHHHHTTHHHH
+    HHHTHHHHHHTHHHHTHHHHHHTHHHTHHHHHHTHHTHTTHHHHHTHTTTHHHHHHHHHHTHHHHTHHTHHHTHHHHHHT
+    THHHHHHHHHHHHHTTHHHHHHHHHHHHTHTTHHHHHHHHHTHTHHTHTHHHHTHHHHHHHTHTHHHTHHHTHHTHHHHH
+    HTHHTHHHHHHHTHHTTHHTHHHTHHHHHHTHHTHHHHHHHTHHHHHHTHTHTHHHHHTTHHTHHHHHHHHTTHHHTHTH
+    THHHHHHHHHHHHHHHHHTHTHHHHTHHHHHHHTHHHTHHTTHHHHHHHTHHHHTHHHHTHHHHHHTHHHHHHHHHHHHT
+    """
+  latest = """
+    HHTHHTTTHHTHTTHHHHTTTHHTHHHHTTTHHTHHTTTHHHTTTTHHHHTHTHTTTHTHHTHTHTTHHTHHHHHTHHTH
+    THHHHHTTTHTTHTHTHHHTHHHTHTHTTHHHTHHHHHHTTHTHTTHHTHTHTHTHHHTTHHHHTHTHTTHTHTHHHHTH
+    HTTHHTHTHTHTTHTTTHTTTTTTTTHHHTTHTHTHTTHTTHTHTTTTHTHTTTTHTHHTHTTTTHHHHTHTTHTHHTHH
+    HHHTTTTHHHTTTHHTTHHHHTTTHHTTTHHHHTTHTTTHHHTTHHTTTHTHTHTTHHTTHHTTHHTTHHTTHTTHTTTH
+    HHHTHHHHHHHTTTHTTHTHTHHTTTTHHHTHTTTHHTHHTTHHTTHTTTTTHTTHTTTHHTTHHHTHTHHHHHHTHHTH
+    """
+  in_two = """
+    The reader guessed 516 of 800 rounds (65%).
+    That's more than luck.
+    It put most trust in the balance of heads and tails.
+
+    Sitting 1: it guessed 317 of 400 rounds (79%)
+    Sitting 2: it guessed 199 of 400 rounds (50%)
+
+    The most telling habit:
+
+    1. Overall, you played heads.
+       █████████████░░░░░░░ 525 of 800 times (66%)
+       The reader saw 502 of those coming.
+       Earlier: 318 of 400 times (80%)
+       Latest sitting: 207 of 400 times (52%), so it's fading
+
+    """
+  in_one = """
+    The reader guessed 516 of 800 rounds (65%).
+    That's more than luck.
+    It put most trust in the balance of heads and tails.
+
+    The most telling habit:
+
+    1. Overall, you played heads.
+       █████████████░░░░░░░ 525 of 800 times (66%)
+       The reader saw 502 of those coming.
+
+    """
+  with_tool(() => {
+    write_file("me.txt", "penny game, seed 1\n{earlier.replace("\n", "")}\n")
+    expect run_command("--game me.txt --quiet", input: latest) == CommandResult { stdout: in_two }
+    expect run_command("--quiet --seed 1", input: earlier + latest)
+      == CommandResult { stdout: in_one }
+  })
+}
+
 test "a sitting gets a line of its own after one that wasn't ended" with scenarios {
   with_tool(() => {
     write_file("old.txt", old_game)
