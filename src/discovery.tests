@@ -242,6 +242,94 @@ test "whatever the mix of a cue and an echo, the report has the player's habits 
   expect wrong.size <= 2
 }
 
+// A way to play for a while. None of them looks back past the last move.
+type Spell = coin | heads | only_heads | tails | staying | switching | alternating
+
+fn Spell.play(self, rounds: Int, seed: Int) -> List<Round> {
+  (action, odds) = match self {
+    :coin => (Action.stay, 1.0)
+    :heads => (Action.play(:heads), 4.0)
+    :only_heads => (Action.play(:heads), 1000.0)
+    :tails => (Action.play(:tails), 3.0)
+    :staying => (Action.stay, 6.0)
+    :switching => (Action.switch, 4.0)
+    :alternating => return looping([:heads, :tails], 0.2, rounds, seed)
+  }
+
+  game_with([Planted { pattern: :cued(Habit { cue: [], action }), odds }], rounds, seed)
+}
+
+fn echoes_of(played: [Round]) -> List<Pattern> {
+  firm_habits_of(played).filter(pattern => pattern is :echo(_, _))
+}
+
+// Each game is drawn from one family of spells. A game that mixes the families is the next test's.
+test "whoever never looks back is seldom told of a distance, however their habits change" {
+  family: List<Spell> = each(
+    [:coin, :heads],
+    [:coin, :heads, :only_heads, :tails, :staying],
+    [:alternating],
+    [:coin, :switching, :alternating],
+  )
+  (spells, rounds) = each((2, 150), (2, 1000), (6, 300), (30, 100))
+  var dice = random.new(1), told = List<Pattern>()
+  for _ in 0..60 {
+    var played = List<Round>()
+    for _ in 0..spells {
+      played += family[dice.below(family.size)].play(rounds, dice.below(1_000_000))
+    }
+
+    told += echoes_of(played)
+  }
+
+  expect told.size <= 6
+}
+
+// Keeping to a side and changing sides both lead back to the side of 2 rounds before, and the moves
+// can't tell that from a copy.
+test "whoever goes from keeping a side to changing it is seldom told of a distance but 2" {
+  keeping = each(Spell.heads, Spell.staying)
+  changing = each(Spell.switching, Spell.alternating)
+  told = List
+    .filled_by(60, seed => keeping.play(500, seed) + changing.play(500, 100 + seed))
+    .flat_map(played => echoes_of(played))
+  expect told.count(pattern => pattern != :echo(2, :same)) <= 6
+}
+
+// Each of these is near the edge of what can be found, so a stricter rule would show. `found` is
+// how often it was told by a rule that never compared one distance with another.
+test "comparing distances seldom costs a real copy" {
+  (action, cued_odds, echo_odds, rounds, found) = each(
+    (Action.stay, 1.0, 3.0, 100, 92),
+    (Action.stay, 1.0, 1.4, 1000, 116),
+    (Action.play(:heads), 2.0, 2.0, 300, 72),
+    (Action.stay, 2.0, 2.0, 300, 103),
+    (Action.switch, 4.0, 5.0, 100, 94),
+  )
+  var told = 0
+  for seed in 0..124 {
+    echo = Pattern.echo(2 + seed % 31, Relation.all[seed % 2])
+    habits = [
+      Planted { pattern: :cued(Habit { cue: [], action }), odds: cued_odds },
+      Planted { pattern: echo, odds: echo_odds },
+    ]
+    told += Int(echoes_of(game_with(habits, rounds, seed)) == [echo])
+  }
+
+  expect 10 * told >= 9 * found
+}
+
+test "comparing distances seldom costs a loop with slips" {
+  (slips, rounds, found) = each((0.1, 60, 82), (0.2, 200, 93))
+  var dice = random.new(1), told = 0
+  for seed in 0..120 {
+    tune = List.filled_by(5 + seed % 20, _ => toss(edit dice, 0.5))
+    told += Int(not echoes_of(looping(tune, slips, rounds, seed)).is_empty())
+  }
+
+  expect 10 * told >= 9 * found
+}
+
 test "two habits of one player are both found" {
   expect firm_habits(findings_for(:shifty, 2000, 1))
     == [:cued(Habit { cue: [:lost], action: :switch }), :cued(Habit { cue: [:won], action: :stay })]
