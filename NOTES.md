@@ -22,6 +22,7 @@
    still opens.
 10. The report in the `--report` file is the one that was printed, byte for byte.
 11. That file never holds part of a report, even if writing fails or the program is killed.
+12. I'm seldom told of a distance that I never copied, even if my habits change.
 
 ## Other rules
 - The reader wins a round when its guess matches. A win or a loss in the report is the player's.
@@ -35,6 +36,10 @@
   followed less than 52% of the time.
 - Copying and playing the opposite are one kind of habit. A report has at most one of that kind, and
   never as a hint. Its chances are all the rounds that have a round that far before them.
+- A distance is told only if it stands out from the others by more than luck. It has to fit better, by
+  over three standard deviations, than those 2 and 4 rounds to either side of it do on average,
+  leaving out its own multiples. So 2 is compared with 1 and 3, whichever way they lean. An exact
+  loop needn't stand out.
 - The shorter distance is told, unless a multiple of it fits clearly better. So a loop whose second
   half is the opposite of its first is told by that half, and any other by its length. A loop of up to
   32 moves that's played twice or more without a slip is never told by a distance that only nearly

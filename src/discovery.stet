@@ -207,7 +207,36 @@ fn best_echo(counted: Tally, groups: [Group]) -> (Pattern, F64)? {
     }
   }
 
-  (shortest_echo(counted, groups, try strongest), to_beat)
+  echo = shortest_echo(counted, groups, try strongest)
+  if echo is :echo(lag, relation) and stands_out(counted, lag, relation) {
+    (echo, to_beat)
+  } else {
+    none
+  }
+}
+
+// Whether an echo fits better than the lags around it, by over three standard deviations. The model
+// takes each habit to be steady, so one that changes in mid-game surprises it at every lag, and so
+// does a loop of heads and tails. Those lift nearby lags alike, but may lift the odd ones and the
+// even ones differently.
+fn stands_out(counted: Tally, lag: Lag, relation: Relation) -> Bool {
+  usual = if lag == 2 {
+    // All the even lags are its multiples, so it has to beat the odd ones, whichever way they lean.
+    max(share_followed(counted, [1, 3], :same), share_followed(counted, [1, 3], :opposite))
+  } else {
+    nearby = [lag - 4, lag - 2, lag + 2, lag + 4].filter_map(other => Lag.of(other))
+    share_followed(counted, nearby.filter(other => other % lag != 0), relation)
+  }
+
+  share = share_followed(counted, [lag], relation)
+  chances = F64(counted.echoes.figures(lag, relation).chances)
+  share - usual > 3.0 * (share * (1.0 - share) / chances).sqrt()
+}
+
+// The share of their chances in which the echoes at these lags were followed.
+fn share_followed(counted: Tally, lags: [Lag], relation: Relation) -> F64 {
+  figures = lags.map(lag => counted.echoes.figures(lag, relation))
+  F64(figures.sum(one => one.followed)) / F64(figures.sum(one => one.chances))
 }
 
 // A loop shows about equally at each multiple of its length, or of its half if the other half is

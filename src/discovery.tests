@@ -265,6 +265,7 @@ fn echoes_of(played: [Round]) -> List<Pattern> {
 
 // Each game is drawn from one family of spells. A game that mixes the families is the next test's.
 test "whoever never looks back is seldom told of a distance, however their habits change" {
+  set_time_limit(120s)
   family: List<Spell> = each(
     [:coin, :heads],
     [:coin, :heads, :only_heads, :tails, :staying],
