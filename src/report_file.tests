@@ -22,17 +22,18 @@ const seven_loop_report = """
 
   """
 
+const short_report = """
+  The reader guessed 0 of 4 rounds (0%).
+  A tossed coin might have done the same.
+
+  No habit stands out.
+
+  """
+
 const no_rounds = "No rounds were played.\n"
 const shopping_list = "Shopping list\n" + "eggs, milk and bread\n".repeat(40)
 
 test "the file gets the latest report, without the rounds" with scenarios {
-  short_report = """
-    The reader guessed 0 of 4 rounds (0%).
-    A tossed coin might have done the same.
-
-    No habit stands out.
-
-    """
   first_two = "round 1: reader T, you H, you win\nround 2: reader H, you T, you win\n"
   next_two = "round 3: reader H, you T, you win\nround 4: reader T, you H, you win\n"
   with_tool(() => {
@@ -233,6 +234,30 @@ test "a report doesn't replace another game, even a damaged one or one with no r
     expect run_command("{command} --report me.txt")
       == kept_from_report(run_command(command).stdout, "me.txt")
     expect read_file("me.txt") == text
+  })
+}
+
+test "a report doesn't replace a game whose first line an editor has changed" with scenarios {
+  with_tool(() => {
+    marked = "\u{feff}penny game, seed 1\r\nHHTHTTTHHTHTTT\r\nTHH\r\n"
+    write_file("me.txt", marked)
+    expect run_command("--report me.txt") == kept_from_report(no_rounds, "me.txt")
+    expect read_file("me.txt") == marked
+
+    spaced = "penny game, seed 1 \nHHTHTTTHHTHTTT\n"
+    write_file("me.txt", spaced)
+    expect run_command("--quiet --seed 1 --report me.txt", input: "HTTH\n")
+      == kept_from_report(short_report, "me.txt")
+    expect read_file("me.txt") == spaced
+
+    for damaged in [marked, spaced] {
+      write_file("me.txt", damaged)
+      for command in ["--game me.txt", "replay me.txt"] {
+        expect run_command(command, input: "HT")
+          == CommandResult { exit_code: 1, stderr: "penny: me.txt: not a saved game\n" }
+        expect read_file("me.txt") == damaged
+      }
+    }
   })
 }
 
