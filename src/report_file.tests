@@ -228,6 +228,8 @@ test "a report doesn't replace another game, even a damaged one or one with no r
     "penny game, seed {Int.min_value()}\r\n{"HT".repeat(100)}",
     "penny game, seed 1\nHT\x00\x00",
     "penny game, seed 1",
+    "penny game, seed catalogue\n",
+    "\n{saved_game}",
   )
   with_tool(() => {
     write_file("me.txt", text)
@@ -261,6 +263,25 @@ test "a report doesn't replace a game whose first line an editor has changed" wi
   })
 }
 
+// The words take 16 bytes, so they're within the first 100 if at most 84 come before them.
+test "any file with a game's first words in its first 100 bytes is kept, and no other" (
+  lead: [u8; 100],
+  rest: List<u8>,
+) with scenarios {
+  offset = each(0, 3, 49, 84, 85, 100)
+  contents = concat([lead[..offset], "penny game, seed", rest])
+  with_tool(() => {
+    write_file("me.txt", contents)
+    ended = run_command("--report me.txt")
+    if offset <= 84 {
+      expect ended == kept_from_report(no_rounds, "me.txt")
+      expect scenarios.read_file_bytes("me.txt") == contents
+    } else {
+      expect ended == CommandResult { stdout: no_rounds } and read_file("me.txt") == no_rounds
+    }
+  })
+}
+
 test "a game that's being played goes on after a report is aimed at it" with scenarios {
   with_tool(() => {
     player = start_command("--game me.txt --seed 1")
@@ -275,7 +296,7 @@ test "a game that's being played goes on after a report is aimed at it" with sce
 }
 
 test "a file that only looks like a game is replaced" with scenarios {
-  text = each("", "HHTH\n", "penny game, seed catalogue\n", "\n{saved_game}", "é".repeat(100))
+  text = each("", "HHTH\n", "penny game, see", "penny game\nseed 1\n", "é".repeat(100))
   with_tool(() => {
     write_file("r.txt", text)
     expect run_command("--report r.txt") == CommandResult { stdout: no_rounds }
