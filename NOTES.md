@@ -1,9 +1,7 @@
 # Notes
 
 ## Open questions
-- Should `--report` replace a saved game? The ticket says that it replaces whatever is there, but that
-  would lose the game's rounds, against rule 9. So for now a saved game counts as a file that can't be
-  written, whether it's this run's game or another.
+None.
 
 ## Rules that must always hold
 1. The reader doesn't cheat: its guess is fixed before I choose, and my choice can't change it. At no
@@ -23,6 +21,7 @@
 10. The report in the `--report` file is the one that was printed, byte for byte.
 11. That file never holds part of a report, even if writing fails or the program is killed.
 12. I'm seldom told of a distance that I never copied, even if my habits change.
+13. A report never replaces a saved game.
 
 ## Other rules
 - The reader wins a round when its guess matches. A win or a loss in the report is the player's.
@@ -90,6 +89,7 @@
 - A run that ends with no report, or whose output is lost, leaves FILE as it was, or missing.
 - If FILE can't be written, the report is printed all the same. The run then gives `penny: FILE: ` and
   the reason on standard error, and exits with 1, even after Ctrl-C.
-- A report never replaces a file that has a saved game's first line, even if the rest is damaged, or
-  one that can't be read to find out. It does replace an empty file.
+- For `--report`, a file is a saved game if all of `penny game, seed` is within its first 100 bytes,
+  whether it's this run's game or another, and even if it's too damaged to play. It counts as a file
+  that can't be written, and so does one that can't be read to find out. An empty file is replaced.
 - If FILE is a symbolic link, the report goes where it leads. A named pipe can't be written.

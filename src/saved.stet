@@ -135,8 +135,9 @@ fn save_unless_game(path: Path, text: Str) {
   }
 }
 
+// This asks less than `survey` does, since a game that's too damaged to open can still be mended.
 fn refuse_game(contents: [u8]) {
-  if seed_in(contents.cut('\n').0) is not none { fail Problem.holds_game }
+  if contents.first_items(opening_size).contains(first_words) { fail Problem.holds_game }
 }
 
 // The file is read twice, a chunk at a time. Marking a break is too slow to do for millions of
@@ -171,13 +172,14 @@ fn survey(file: io.File, seed: Seed) -> Survey {
   Survey { seed: saved_seed, start, ends: latest_ends(file, start, stat.size) }
 }
 
-const before_seed = "penny game, seed "
+const first_words = "penny game, seed"
+const before_seed = "{first_words} "
 
-// This is more than a first line takes with any seed.
-const first_line_room = 64
+// How far into a file a game's first words are looked for. A first line with any seed is shorter.
+const opening_size = 100
 
 fn opening_of(file: io.File, size: Size) -> List<u8> {
-  file.read_exact(0, min(size, first_line_room)) else fail file.error(:changed)
+  file.read_exact(0, min(size, opening_size)) else fail file.error(:changed)
 }
 
 fn first_line(seed: Int) -> Text { "{before_seed}{seed}" }
