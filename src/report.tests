@@ -279,6 +279,53 @@ test "a real copy is told beside a habit of playing heads" {
     """
 }
 
+test "playing heads after three wins is told with its whole cue" {
+  moves = """
+    HHTTHHTTHHTTTHHHTHHHHTHHTTTTTHTHTHHTHTTHTTTTTHTHTHTHHTTHHTTHTHTHHTTTHHHTTTH
+    HTHHHHHTTTHHTTTHTTTTHTTHTTTTTHTTHTHHTTTTTTHHHTTTTTHTHTTTTTHHHTHTHHHHHHTTHTH
+    HTHTTHHHHHHTTHTHTTTTTTTTTHTHHHHTHHTTTHHTHHHHHTHHTHHTHHTHHTHTTHTHHHHHHTHHTTH
+    THTHTTHHHHHHHTHHTTHTHTTTTTTHTTHHTHHHTTHHTHTHHTTTTTHHHTHTHTHHTTTHTHHHTHTHHHH
+    THHHTHHTHHHTTHHHHHHHTHHHHHTTTTTTTHTHTHTTHHHHHTTTHHTHHTHTTTHTHHTHHTHTTHTTHTH
+    HTHTHTHHHHTHHTHHHTHHTHTHHHHTTHHTHHTTTTTHHTTHTHTHTHTTHTTTHHTHTHTTHTHHHTHTHHH
+    TTTHTTTHHHHHHTTHTTTHHHTTHTHTTHTTHHTHHHHHHHTHHTHHHHTTTHHTTTTHTHTTHHHHHTHTHHH
+    THTHHTHHHTHHTHTTTHHHHHTHHHTHTTHHTHHHTTTHTHTTHTTTTHHTTTTHTHHHTTHTHHHHHTHHHHH
+    """
+  expect report_on(moves) == """
+    The reader guessed 310 of 600 rounds (52%).
+    A tossed coin might have done the same.
+
+    The most telling habit:
+
+    1. After three wins in a row, you played heads.
+       ███████████████████░ 54 of 55 times (98%)
+       The reader saw 37 of those coming.
+    """
+}
+
+test "playing tails after four losses is told with its whole cue" {
+  moves = """
+    TTHTTTTTTTTTTTTTTHHTHHTTHTTTHTTTHHHTHTTHTHHHHHTHHTTHTTTTHTTHTTHTHHHHTTHHHHH
+    HTTHHTTTTTTTTTTTTTTTTTTTTTTTTTTTTTTTHHHHHHTHHHTHTHHHTTTHHTHHTHTTTHTHHHHTTHT
+    HHTTTTTTHHTHTHTHHTTTTHTTTHHHTHTTTTHTTHHTHTHTTHHTTTTHTHHHHTTTHHHHHHHHTTHHTTH
+    HTTHTHTHHTHHHHTTTHTTTTHHTTHHHTTTTHTHHTHHTTTHTHTHHTHHTTTTTTTTTTTTTTTTTTTTTHH
+    HHHTHTHHTTTTHTHTHTHTHTHHHTHHTTTHHHHHHTTHHTHTTTTTTTTTTTTTTTTTTTTTTTTTTTTTTTT
+    TTTTTTTTTTTTTTTTTHTHHHHTTTHTTTTTTHHHHTTHHTTHTHHTTHTTTHHTHHHHTHTHTTHHTTHTHTT
+    HHHTTTHTTHHHTTHHHHTTHHTTTTTTTTTTTTTHTHTHHTHTTHHHTHHHHHHHTTHHHHTHTTTHTHTTTTT
+    THHHTHTHHHTHHHTTTHHHTHHHTTTHTTTHHTTHTTHTTTHTTTHHHTHHTTHTTHHTTHTTHTHTHTTHHTH
+    """
+  expect report_on(moves) == """
+    The reader guessed 334 of 600 rounds (56%).
+    That's more than luck.
+    It put most trust in the switches and wins of the last 6 rounds.
+
+    The most telling habit:
+
+    1. After four losses in a row, you played tails.
+       ███████████████████░ 116 of 121 times (96%)
+       The reader saw 109 of those coming.
+    """
+}
+
 // Plays each word as a sitting. All but the last are ended.
 fn in_sittings(words: Str) -> Game {
   var current = Game.new(1, 64)
