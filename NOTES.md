@@ -29,8 +29,13 @@ None.
   count, collision or eviction.
 - The bar for a certain habit is low enough for the short games that people play. So a fair coin is
   told of one in about one 100-round game in 30, and at worst, near 5,000 rounds, in one in 16.
-- The report looks for cues of up to four rounds, and for copying the move of 2 to 32 rounds before
-  or playing its opposite. The opposite of the last move is told as switching sides.
+- The report looks for these habits, and no others. A cue is any run of the kind, in any order.
+  - Playing heads, or tails: overall, after 1 to 4 heads and tails, after 1 to 4 wins and losses, and
+    after 1 or 2 rounds that are each a win or a loss with heads or with tails.
+  - Keeping the same side, or switching: overall, after 1 to 4 repeats and switches, after 1 to 4 wins
+    and losses, and after 1 or 2 rounds that are each a winning or losing repeat or switch.
+  - Copying the move of 2 to 32 rounds before, or playing its opposite. The opposite of the last move
+    is told as switching sides.
 - It gives at most five habits, and leaves out one that's explained by those above it, or that was
   followed less than 52% of the time.
 - Copying and playing the opposite are one kind of habit. A report has at most one of that kind, and

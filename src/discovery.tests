@@ -71,6 +71,29 @@ test "a planted habit is found, without its shadows" {
   expect firm_habits(findings_for(opponent, 2000, 1)) == [:cued(planted)]
 }
 
+// These are the cues that NOTES.md lists, with the most rounds in one, and what may follow it. The
+// games are long, since whoever plays heads after HTTT gives TTT few other chances.
+test "each cue that's said to be looked for is found, whichever way the player goes" {
+  (marks, longest, action): (List<Mark>, Int, Action) = each(
+    ([:won, :lost], 4, :play(:heads)),
+    ([:won, :lost], 4, :switch),
+    ([:heads, :tails], 4, :play(:heads)),
+    ([:stayed, :switched], 4, :switch),
+    ([:won_with_heads, :won_with_tails, :lost_with_heads, :lost_with_tails], 2, :play(:heads)),
+    ([:stayed_and_won, :stayed_and_lost, :switched_and_won, :switched_and_lost], 2, :switch),
+  )
+  (length, way) = (each(1..=longest), each(action, action.opposite()))
+  var missed = List<Habit>()
+  for number in 0..marks.size.pow(length) {
+    cue = List.filled_by(length, at => marks[(number / marks.size.pow(at)) % marks.size])
+    planted = Habit { cue, action: way }
+    told = firm_habits_of(game_with([Planted { pattern: :cued(planted), odds: 9.0 }], 4000, number))
+    if told.first() != :cued(planted) { missed.push(planted) }
+  }
+
+  expect missed == []
+}
+
 test "a long loop is found by its length" {
   expect firm_habits(findings_for(:echo, 2000, 1))[0] == :echo(10, :same)
   expect firm_habits(findings_for(:drummer, 2000, 1))[0] == :echo(23, :same)
