@@ -28,7 +28,7 @@ None.
 - Counts may be cached in front of the table, so long as the cache's size is fixed and it changes no
   count, collision or eviction.
 - The bar for a certain habit is low enough for the short games that people play. So a fair coin is
-  told of one in about one 100-round game in 30, and at worst, near 5,000 rounds, in one in 16.
+  told of one in about one 100-round game in 30, and at worst, near 5,000 rounds, in one in 15.
 - The report looks for these habits, and no others. A cue is any run of the kind, in any order.
   - Playing heads, or tails: overall, after 1 to 4 heads and tails, after 1 to 4 wins and losses, and
     after 1 or 2 rounds that are each a win or a loss with heads or with tails.

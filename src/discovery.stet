@@ -14,7 +14,7 @@ import ./window { Window }
 const most_habits = 5
 
 // The evidence that a habit needs to be mentioned, and to be more than luck. Fair coins pass the
-// second in about one 100-round game in 30, and at worst, near 5,000 rounds, in one in 16.
+// second in about one 100-round game in 30, and at worst, near 5,000 rounds, in one in 15.
 const hint_evidence = 3.0
 const firm_evidence = 8.0
 
@@ -65,7 +65,7 @@ const candidates: List<Candidate> = family([], 0, :play(:heads))
   + families([:won, :lost], 4, :switch)
   + families([:stayed, :switched], 4, :switch)
   + families([:heads, :tails], 4, :play(:heads))
-  + families([:won, :lost], 2, :play(:heads))
+  + families([:won, :lost], 4, :play(:heads))
   + families([:stayed_and_won, :stayed_and_lost, :switched_and_won, :switched_and_lost], 2, :switch)
   + families(
     [:won_with_heads, :won_with_tails, :lost_with_heads, :lost_with_tails],

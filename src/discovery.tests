@@ -74,6 +74,7 @@ test "a planted habit is found, without its shadows" {
 // These are the cues that NOTES.md lists, with the most rounds in one, and what may follow it. The
 // games are long, since whoever plays heads after HTTT gives TTT few other chances.
 test "each cue that's said to be looked for is found, whichever way the player goes" {
+  set_time_limit(120s)
   (marks, longest, action): (List<Mark>, Int, Action) = each(
     ([:won, :lost], 4, :play(:heads)),
     ([:won, :lost], 4, :switch),
