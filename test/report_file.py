@@ -1,6 +1,7 @@
 #!/usr/bin/env python3
 """Tries --report with what the simulated machine lacks: a real terminal, links, devices, a write that's
 cut short and output that's lost. Also saves the report of a game of three million rounds."""
+import itertools
 import os
 import pty
 import random
@@ -20,8 +21,12 @@ def run(*args, moves=b"", stdout=subprocess.PIPE, **options):
                           **options)
 
 
-def refuses(name):
-    ended = run("--report", name)
+def limit_files():
+    resource.setrlimit(resource.RLIMIT_FSIZE, (10, 10))
+
+
+def refuses(name, **options):
+    ended = run("--report", name, **options)
     return (ended.returncode, ended.stdout) == (1, NO_ROUNDS) and ended.stderr.startswith(f"penny: {name}: ".encode())
 
 
@@ -64,9 +69,17 @@ assert run("--report", os.devnull, check=True).stdout == NO_ROUNDS
 # The write stops after ten bytes.
 report.write_bytes(OLD)
 for name in [report, "missing.txt"]:
-    ended = run("--report", name, preexec_fn=lambda: resource.setrlimit(resource.RLIMIT_FSIZE, (10, 10)))
+    ended = run("--report", name, preexec_fn=limit_files)
     assert (ended.returncode, ended.stdout) == (1, NO_ROUNDS), ended
 assert report.read_bytes() == OLD and not os.path.exists("missing.txt")
+
+# An ordinary file that's named through an open stream can't be replaced all at once, so it's refused.
+held = Path("held.txt")
+for before, mode, limit in itertools.product([OLD * 20, b""], ["ab", "r+b"], [limit_files, None]):
+    held.write_bytes(before)
+    with open(held, mode) as stream:
+        refused = refuses(f"/dev/fd/{stream.fileno()}", pass_fds=[stream.fileno()], preexec_fn=limit)
+    assert held.read_bytes() == before and refused, (mode, limit, held.read_bytes())
 
 # The output is lost, so no report is printed.
 unread, output = os.pipe()
