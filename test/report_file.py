@@ -16,13 +16,12 @@ OLD = b"Shopping list\n"
 report, game = Path("r.txt"), Path("me.txt")
 
 
-def run(*args, moves=b"", stdout=subprocess.PIPE, **options):
-    return subprocess.run([PROGRAM, *args], input=moves, stdout=stdout, stderr=subprocess.PIPE, timeout=60,
-                          **options)
+def run(*args, moves=b"", stdout=subprocess.PIPE, stderr=subprocess.PIPE, **options):
+    return subprocess.run([PROGRAM, *args], input=moves, stdout=stdout, stderr=stderr, timeout=60, **options)
 
 
-def limit_files():
-    resource.setrlimit(resource.RLIMIT_FSIZE, (10, 10))
+def limit_files(size=10):
+    resource.setrlimit(resource.RLIMIT_FSIZE, (size, size))
 
 
 def refuses(name, **options):
@@ -80,6 +79,34 @@ for before, mode, limit in itertools.product([OLD * 20, b""], ["ab", "r+b"], [li
     with open(held, mode) as stream:
         refused = refuses(f"/dev/fd/{stream.fileno()}", pass_fds=[stream.fileno()], preexec_fn=limit)
     assert held.read_bytes() == before and refused, (mode, limit, held.read_bytes())
+
+# However a file is named, and wherever the write stops, it's as it was or has the whole report.
+Path("new.txt").touch()
+os.symlink(held, "to_held")
+os.symlink("/dev/fd", "streams")
+os.symlink("/dev/stdin", "to_stdin")
+folder = os.open(".", os.O_RDONLY)
+names = [held, held.resolve(), "to_held", "/dev/stdin", "/dev/fd/0", "//dev/./fd/0", os.path.relpath("/dev/fd/0"),
+         "/proc/self/fd/0", "streams/0", "to_stdin", f"/dev/fd/{folder}/{held}"]
+for name, before, size in itertools.product(names, [OLD, b""], [0, 1, len(NO_ROUNDS) - 1, len(NO_ROUNDS)]):
+    held.write_bytes(before)
+    with open(held, "r+b") as stream:
+        ended = run("replay", "new.txt", "--report", name, moves=None, stdin=stream, pass_fds=[folder],
+                    preexec_fn=lambda: limit_files(size))
+    assert (ended.returncode, held.read_bytes()) in [(1, before), (0, NO_ROUNDS)], (name, size, held.read_bytes())
+
+# The run's own output and messages are all that's added to a file that takes them.
+for name in ["stdout", "stderr"]:
+    held.write_bytes(OLD)
+    with open(held, "ab") as stream:
+        ended = run("--report", f"/dev/{name}", **{name: stream})
+    added = held.read_bytes().removeprefix(OLD)
+    printed, said = (added, ended.stderr) if name == "stdout" else (ended.stdout, added)
+    assert held.read_bytes().startswith(OLD) and (ended.returncode, printed) == (1, NO_ROUNDS), name
+    assert said.startswith(f"penny: /dev/{name}: ".encode()) and said.count(b"\n") == 1, said
+
+# A stream that isn't an ordinary file takes the report.
+assert run("--report", "/dev/stderr", check=True).stderr == NO_ROUNDS
 
 # The output is lost, so no report is printed.
 unread, output = os.pipe()
