@@ -97,4 +97,6 @@ None.
 - For `--report`, a file is a saved game if all of `penny game, seed` is within its first 100 bytes,
   whether it's this run's game or another, and even if it's too damaged to play. It counts as a file
   that can't be written, and so does one that can't be read to find out. An empty file is replaced.
-- If FILE is a symbolic link, the report goes where it leads. A named pipe can't be written.
+- If FILE is a symbolic link, the report goes where it leads. A named pipe can't be written, and nor
+  can an ordinary file that's named through an open stream, as by /dev/fd/3 or /dev/stderr. A device
+  such as /dev/null is written directly.

@@ -1,5 +1,6 @@
 // A game that's kept in a file: a line with its seed, and then a line of moves for each sitting.
 // The guesses aren't saved, since playing the moves again gives the same ones.
+import file_changes { Writer }
 import io
 import ./game { Game }
 import ./letters { NotAMove, Parser }
@@ -107,10 +108,23 @@ pub fn replay(path: Path, seed: Seed, show: fn([Round])) -> Game {
 
 // Puts `text` in place of whatever is at `path`, all at once, unless that's a saved game.
 pub fn overwrite(path: Path, text: Str) {
-  // These are the two calls that write a file all at once.
-  claim never uses files except [files.read, io.save, io.update]
-  claim if succeeds { io.save returned _ or io.update returned _ }
-  claim before io.save(_, data) { data == text.bytes }
+  claim never uses files except [
+    files.read,
+    io.save,
+    io.update,
+    file_changes.save_by_writer,
+    Writer.add,
+  ]
+  claim if succeeds {
+    io.save returned _ or io.update returned _ or file_changes.save_by_writer returned _
+  }
+
+  claim before Writer.add(_, data) { data == text.bytes }
+
+  // The others replace a file all at once, but this one writes directly to a path in /dev.
+  claim before io.save(_, data) {
+    data == text.bytes and last io.stat returned some(stat) and stat.kind is not :file
+  }
 
   save_unless_game(path, text) catch io.Error(reason) { fail Problem.failed(reason) }
 }
@@ -121,7 +135,13 @@ fn save_unless_game(path: Path, text: Str) {
     some(stat) if stat.kind is :file and stat.size > 0 => {
       file = io.open(path)
       refuse_game(opening_of(file, file.size()))
-      io.save(path, text)
+
+      // Unlike `io.save`, this refuses a name such as /dev/fd/3, which it can't replace.
+      file_changes.save_by_writer(path, (edit writer) => {
+        claim if succeeds { Writer.add returned _ and Writer.add.calls.size == 1 }
+
+        writer.add(text)
+      })
     }
     some(stat) if stat.kind is not :file => io.save(path, text)
 
