@@ -49,7 +49,8 @@ None.
   32 moves that's played twice or more without a slip is never told by a distance that only nearly
   fits, though in a short game it may be told only by its cues, or as staying or switching.
 - A shorter distance is told only if its own figures are certain, and the habits above it don't
-  explain it. So a short game with many slips may be told by a multiple that's only a little better.
+  explain it. So a loop with slips may be told by a multiple that fits little or no better, even in a
+  long game.
 - If no habit is certain, the report may give one hint, and says that it could be luck.
 - A habit's chances are all the rounds that follow its whole cue, even if they overlap. The first
   round is neither a repeat nor a switch.
