@@ -1,7 +1,13 @@
 # Notes
 
 ## Open questions
-None.
+- Should the rule for distances be stricter, for the sake of rule 12? Two kinds of change still get
+  past it, and for now they're given as limits in README.md.
+  - Going from mostly heads to alternating is nearly always told as the same side as 2 rounds before,
+    and going to mostly switching often is. Only the multiples of 2 fit as well, and the ticket says
+    that they don't count against it.
+  - Changing the favorite side every 50 rounds or so is told as a distance in about one 4,000-round
+    game in four. A higher bar would lose more real copies.
 
 ## Rules that must always hold
 1. The reader doesn't cheat: its guess is fixed before I choose, and my choice can't change it. At no
