@@ -36,6 +36,58 @@ test "one opponent gets a report" with scenarios {
   })
 }
 
+test "the league's whole table" with scenarios {
+  expected = """
+    1,000 rounds each, with seed 1.
+
+    opponent  guessed  ceiling  planted habit
+    coin        49.8%    50.0%  has no habit at all
+    loyal       59.8%    60.0%  plays heads 60% of the time
+    restless    71.0%    70.0%  switches 70% of the time
+    sulky       71.9%    75.0%  switches 90% of the time after two losses
+    shifty      79.6%    80.0%  stays after a win and switches after a loss, 80% of the time
+    gambler     55.0%    55.7%  switches 85% of the time after three of a kind
+    moody       76.4%    80.0%  mostly stays for 500 rounds, then mostly switches (80%)
+    echo        63.2%    85.0%  repeats the move of ten rounds ago, 85% of the time
+    drummer     92.0%    98.0%  loops a rhythm of 23 moves, and slips 2% of the time
+
+    """
+  with_tool(() => {
+    expect run_command("bots --rounds 1000 --seed 1") == CommandResult { stdout: expected }
+  })
+}
+
+test "an opponent with two habits is told of both" with scenarios {
+  expected = """
+    Playing shifty with seed 1. It stays after a win and switches after a loss, 80% of the time.
+
+    The reader guessed 796 of 1,000 rounds (79.6%).
+    That's more than luck.
+    It put most trust in the wins and losses of the last round.
+
+    The most telling habits:
+
+    1. After a loss, it switched sides.
+       ████████████████░░░░ 643 of 795 times (81%)
+       The reader saw 640 of those coming.
+
+    2. After a win, it kept the same side.
+       ███████████████░░░░░ 162 of 204 times (79%)
+       The reader saw 151 of those coming.
+
+    """
+  with_tool(() => {
+    expect run_command("bots shifty -n 1000 --seed 1") == CommandResult { stdout: expected }
+  })
+}
+
+test "of two options that don't suit a command, --game is the one that's named" with scenarios {
+  with_tool(() => {
+    refused = run_command("bots --quiet --game me.txt")
+    expect refused.exit_code == 2 and refused.stdout == "" and refused.stderr.contains("--game")
+  })
+}
+
 test "a bad command line is refused" with scenarios {
   with_tool(() => {
     refused = run_command(

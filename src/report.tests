@@ -64,6 +64,15 @@ fn report_on(letters: Str) -> Text {
   describe(current, "you")
 }
 
+test "outwitting the reader needn't show a habit" {
+  expect report_on("HTTHHHTHHTHTTTTTHHTTHTTT") == """
+    The reader guessed 0 of 24 rounds (0%).
+    That's worse than a coin would do, so you outwitted the reader.
+
+    No habit stands out.
+    """
+}
+
 test "the opposite of 3 rounds before is told, without its side effects" {
   moves = """
     TTHHHTTTHHHTTTHHHTTTHHHTTTHHHTTTHHHHTTTHTHTHTHTHTH
@@ -145,6 +154,24 @@ test "a loop whose second half is the opposite of its first is told by that half
     1. Overall, you played the opposite side to 3 rounds before.
        ████████████████████ 57 of 57 times (100%)
        The reader saw 54 of those coming.
+    """
+}
+
+test "a distance of 2 is told if it beats both 1 and 3" {
+  moves = """
+    TTTTTTHTHTHTHTTTTTTTTTTTHTHHTHTHTHTHTHTHTHTTTTTTTTTTTTTTTTTT
+    TTTHTTTTTTHTHTHHHHHHHHHTHTHTHTHHHHHHTHTHTHTHTHTHHHTHTHTHTHTH
+    """
+  expect report_on(moves) == """
+    The reader guessed 103 of 120 rounds (86%).
+    That's more than luck.
+    It put most trust in the heads and tails of the last 2 rounds.
+
+    The most telling habit:
+
+    1. Overall, you played the same side as 2 rounds before.
+       █████████████████░░░ 103 of 118 times (87%)
+       The reader saw 101 of those coming.
     """
 }
 

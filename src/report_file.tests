@@ -213,6 +213,28 @@ test "a report doesn't replace the run's own game, however it's spelled" with sc
   })
 }
 
+test "a run whose report is aimed at its own game still prints and saves its sitting"
+    with scenarios {
+  rounds = "round 5: reader H, you T, you win\nround 6: reader H, you T, you win\n"
+  expected = """
+    The reader guessed 1 of 6 rounds (17%).
+    A tossed coin might have done the same.
+
+    Sitting 1: it guessed 1 of 4 rounds (25%)
+    Sitting 2: it guessed 0 of 2 rounds (0%)
+
+    No habit stands out.
+
+    """
+  with_tool(() => {
+    write_file("me.txt", saved_game)
+    expect run_command("--game me.txt --report me.txt", input: "TT\n")
+      == kept_from_report("{rounds}\n{expected}", "me.txt")
+    expect read_file("me.txt") == "penny game, seed 1\nHHTH\nTT\n"
+    expect run_command("replay me.txt --quiet") == CommandResult { stdout: expected }
+  })
+}
+
 test "Ctrl-C on the screen doesn't put the report over the game" with scenarios {
   with_tool(() => {
     expect play_on_screen("--game me.txt --report me.txt", "\x03").0 == 1

@@ -65,6 +65,35 @@ test "replay reports on each sitting, and changes nothing" with scenarios {
   })
 }
 
+test "replay gives the rounds and a hint for a short game that's written loosely" with scenarios {
+  expected = """
+    round 1: reader T, you H, you win
+    round 2: reader H, you H, you lose
+    round 3: reader H, you H, you lose
+    round 4: reader H, you H, you lose
+    round 5: reader H, you H, you lose
+
+    The reader guessed 4 of 5 rounds (80%).
+    A tossed coin might have done the same.
+
+    Sitting 1: it guessed 2 of 3 rounds (67%)
+    Sitting 2: it guessed 2 of 2 rounds (100%)
+
+    No habit is certain. This comes closest, but it could be luck:
+
+    1. Overall, you played heads.
+       ████████████████████ 5 of 5 times (100%)
+       The reader saw 4 of those coming.
+       Earlier: 3 of 3 times (100%)
+       Latest sitting: 2 of 2 times (100%)
+
+    """
+  with_tool(() => {
+    write_file("me.txt", "penny game, seed 1\r\nHHH\r\n\r\nh h")
+    expect run_command("replay me.txt") == CommandResult { stdout: expected }
+  })
+}
+
 test "replay prints what a pipe does, and reads no input" with scenarios {
   moves = each("", "h", "HHT".repeat(3000))
   with_tool(() => {
