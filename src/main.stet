@@ -8,6 +8,7 @@ import ./league
 import ./opponents { Opponent }
 import ./piped
 import ./report
+import ./report_file
 import ./saved { Problem, Seed }
 import ./screen
 import ./wording
@@ -39,16 +40,16 @@ Options is cli.Cli {
 
 Bots is cli.Cli { opponent as "OPPONENT", rounds as "-n --rounds" }
 
-fn run_game(path: Path?, seed: Seed, is_quiet: Bool, report_file: cli.File?) -> u8 {
+fn run_game(path: Path?, seed: Seed, is_quiet: Bool, report_to: cli.File?) -> u8 {
   if Terminal.is_terminal(:input) and Terminal.is_terminal(:output) {
-    run_on_screen(path, seed, report_file)
+    run_on_screen(path, seed, report_to)
   } else {
-    run_piped(path, seed, is_quiet, report_file)
+    run_piped(path, seed, is_quiet, report_to)
   }
 }
 
 // The report is printed after the screen has closed, so that it stays in the scrollback.
-fn run_on_screen(path: Path?, seed: Seed, report_file: cli.File?) -> u8 {
+fn run_on_screen(path: Path?, seed: Seed, report_to: cli.File?) -> u8 {
   var (current, saver) = saved.resume(path, seed)
   ending = screen.play(edit current, edit saver) catch e {
     if e is Problem(problem) { fail problem }
@@ -56,18 +57,18 @@ fn run_on_screen(path: Path?, seed: Seed, report_file: cli.File?) -> u8 {
   }
 
   saver.finish()
-  exit_code = give_report(report.describe(current, "you"), report_file)
+  exit_code = give_report(report.describe(current, "you"), report_to)
   match ending {
     :interrupted if exit_code == 0 => 130  // This is how a shell reports Ctrl-C.
     :interrupted | :quit => exit_code
   }
 }
 
-fn run_piped(path: Path?, seed: Seed, is_quiet: Bool, report_file: cli.File?) -> u8 {
+fn run_piped(path: Path?, seed: Seed, is_quiet: Bool, report_to: cli.File?) -> u8 {
   match piped.play(path, seed, is_quiet) {
     :finished(current, new_rounds) => {
       if not is_quiet and new_rounds > 0 { Console.print("") }
-      give_report(report.describe(current, "you"), report_file)
+      give_report(report.describe(current, "you"), report_to)
     }
     :not_a_move(at) => io.report(1, "penny: {system.unquoted_line(at.message())}")
     :unreadable(reason) => io.report(1, "penny: {reason}")
@@ -75,36 +76,39 @@ fn run_piped(path: Path?, seed: Seed, is_quiet: Bool, report_file: cli.File?) ->
   }
 }
 
-fn run_replay(path: Path, seed: Seed, is_quiet: Bool, report_file: cli.File?) -> u8 {
+fn run_replay(path: Path, seed: Seed, is_quiet: Bool, report_to: cli.File?) -> u8 {
   finished = piped.replay(path, seed, is_quiet)
   if not is_quiet and finished.tally.rounds > 0 { Console.print("") }
-  give_report(report.describe(finished, "you"), report_file)
+  give_report(report.describe(finished, "you"), report_to)
 }
 
 // Prints a report, and then saves it if there's a file for it. Returns the exit code.
-fn give_report(text: Str, report_file: cli.File?) -> u8 {
-  claim before saved.overwrite(_, contents) {
+fn give_report(text: Str, report_to: cli.File?) -> u8 {
+  claim before report_file.overwrite(_, contents) {
     last Console.print(printed) returned _ and contents.bytes == printed.bytes + "\n".bytes
   }
 
-  claim if result == 0 and report_file is not none { saved.overwrite returned _ }
-  claim never uses files except [saved.overwrite]
+  claim if result == 0 and report_to is not none { report_file.overwrite returned _ }
+  claim never uses files except [report_file.overwrite]
 
   Console.print(text)
-  file = report_file else return 0
+  file = report_to else return 0
 
   // A report that wasn't printed isn't saved. These are the runtime's code and words for that.
   if Stdout.flush() is :failed(_) {
     return io.report(101, "The program couldn't write its standard output.")
   }
 
-  saved.overwrite(file.path(), "{text}\n") catch problem { return refuse(file, problem) }
+  report_file.overwrite(file.path(), "{text}\n") catch problem {
+    return refuse(file, problem.message(), 1)
+  }
+
   0
 }
 
-fn refuse(file: cli.File, problem: Problem) -> u8 {
-  message = "{file.text()}: {problem.message()}"
-  io.report(problem.exit_code(), "penny: {system.unquoted_line(message)}")
+fn refuse(file: cli.File, reason: Str, exit_code: u8) -> u8 {
+  message = "{file.text()}: {reason}"
+  io.report(exit_code, "penny: {system.unquoted_line(message)}")
 }
 
 // Prints each row as its heat ends.
@@ -121,11 +125,11 @@ fn run_league(rounds: Rounds, seed: Int) {
   }
 }
 
-fn run_duel(opponent: Opponent, rounds: Rounds, seed: Int, report_file: cli.File?) -> u8 {
+fn run_duel(opponent: Opponent, rounds: Rounds, seed: Int, report_to: cli.File?) -> u8 {
   Console.print("Playing {opponent.name} with seed {seed}. It {opponent.planted}.\n")
   var current = Game.new(seed)
   current.play_opponent(opponent, rounds, seed)
-  give_report(report.describe(current, "it"), report_file)
+  give_report(report.describe(current, "it"), report_to)
 }
 
 fn main() -> u8 {
@@ -142,7 +146,11 @@ fn main() -> u8 {
       options.quiet,
       options.report,
     ) catch problem {
-      refuse(options.game else panic("only a file has problems"), problem)
+      refuse(
+        options.game else panic("only a file has problems"),
+        problem.message(),
+        problem.exit_code(),
+      )
     }
     :replay(_) | :bots(_) if options.game is not none =>
       return cli.report(cli.invalid("penny", "--game is only for play"))
@@ -152,7 +160,7 @@ fn main() -> u8 {
       options.quiet,
       options.report,
     ) catch problem {
-      refuse(file, problem)
+      refuse(file, problem.message(), problem.exit_code())
     }
     :bots(_) if options.quiet => return cli.report(cli.invalid("penny", "--quiet isn't for bots"))
     :bots(Bots { opponent: some(opponent), rounds }) =>

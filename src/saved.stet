@@ -1,6 +1,5 @@
 // A game that's kept in a file: a line with its seed, and then a line of moves for each sitting.
 // The guesses aren't saved, since playing the moves again gives the same ones.
-import file_changes { Writer }
 import io
 import ./game { Game }
 import ./letters { NotAMove, Parser }
@@ -9,13 +8,12 @@ import ./round { Round, Side, unplayed }
 // The seed for a new game. If the player chose it, a saved game has to have it too.
 pub data Seed { value: Int, is_chosen: Bool }
 
-// Why a file can't be used.
+// Why a game's file can't be used.
 pub type Problem =
   | not_a_game
   | not_a_move(NotAMove)
   | other_seed(Int)
   | in_use
-  | holds_game
   | failed(io.Error)
   | unsaved(io.Error)
 
@@ -25,7 +23,6 @@ pub fn Problem.message(self) -> Text {
     :not_a_move(at) => at.message()
     :other_seed(seed) => "this game's seed is {seed}"
     :in_use => "in use"
-    :holds_game => "a report can't replace a saved game"
     :failed(e) => "{e.reason}"
     :unsaved(e) => "can't save: {e.reason}"
   }
@@ -106,60 +103,6 @@ pub fn replay(path: Path, seed: Seed, show: fn([Round])) -> Game {
   load(file, seed, show)
 }
 
-// Puts `text` in place of whatever is at `path`, all at once, unless that's a saved game.
-pub fn overwrite(path: Path, text: Str) {
-  claim never uses files except [
-    files.read,
-    io.save,
-    io.update,
-    file_changes.save_by_writer,
-    Writer.add,
-  ]
-  claim if succeeds {
-    io.save returned _ or io.update returned _ or file_changes.save_by_writer returned _
-  }
-
-  claim before Writer.add(_, data) { data == text.bytes }
-
-  // The others replace a file all at once, but this one writes directly to a path in /dev.
-  claim before io.save(_, data) {
-    data == text.bytes and last io.stat returned some(stat) and stat.kind is not :file
-  }
-
-  save_unless_game(path, text) catch io.Error(reason) { fail Problem.failed(reason) }
-}
-
-fn save_unless_game(path: Path, text: Str) {
-  match io.stat(path) {
-    // A game can't start in a file that has something else in it, so one look is enough.
-    some(stat) if stat.kind is :file and stat.size > 0 => {
-      file = io.open(path)
-      refuse_game(opening_of(file, file.size()))
-
-      // Unlike `io.save`, this refuses a name such as /dev/fd/3, which it can't replace.
-      file_changes.save_by_writer(path, (edit writer) => {
-        claim if succeeds { Writer.add returned _ and Writer.add.calls.size == 1 }
-
-        writer.add(text)
-      })
-    }
-    some(stat) if stat.kind is not :file => io.save(path, text)
-
-    // Another run may start a game in a missing or empty file meanwhile, which `update` notices.
-    else => io.update(path, contents => {
-      claim if succeeds { result == text.bytes }
-
-      refuse_game(contents else [])
-      copy text.bytes
-    })
-  }
-}
-
-// This asks less than `survey` does, since a game that's too damaged to open can still be mended.
-fn refuse_game(contents: [u8]) {
-  if contents.first_items(opening_size).contains(first_words) { fail Problem.holds_game }
-}
-
 // The file is read twice, a chunk at a time. Marking a break is too slow to do for millions of
 // sittings, so the first reading finds the few that the report needs.
 fn load(file: io.File, seed: Seed, show: fn([Round])) -> Game {
@@ -198,8 +141,13 @@ const before_seed = "{first_words} "
 // How far into a file a game's first words are looked for. A first line with any seed is shorter.
 const opening_size = 100
 
-fn opening_of(file: io.File, size: Size) -> List<u8> {
+pub fn opening_of(file: io.File, size: Size) -> List<u8> {
   file.read_exact(0, min(size, opening_size)) else fail file.error(:changed)
+}
+
+// This asks less than `survey` does, since a game that's too damaged to open can still be mended.
+pub fn looks_like_game(contents: [u8]) -> Bool {
+  contents.first_items(opening_size).contains(first_words)
 }
 
 fn first_line(seed: Int) -> Text { "{before_seed}{seed}" }
