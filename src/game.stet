@@ -1,12 +1,14 @@
 // A game in progress: the reader, and the tally of every round that it has played.
 import ./opponents { Opponent, Player }
 import ./reader { Reader }
-import ./round { Round, Side }
+import ./round { Round, Side, unplayed }
 import ./tally { Snapshot, Tally }
 
 // The report has at most this many lines about sittings, so only this many breaks have to be
 // marked.
 pub const most_sitting_lines = 5
+
+pub const batch_size = 8192
 
 pub type Game {
   pub readonly reader: Reader,
@@ -39,6 +41,16 @@ pub fn Game.play(edit self, move: Side) -> Round {
   played = @reader.play(move)
   @tally.add(played)
   played
+}
+
+// Plays a round for each move, and passes the rounds to `show`, at most `batch_size` at a time.
+pub fn Game.play_in_batches(edit self, moves: [Side], show: fn([Round])) {
+  var played = [unplayed; batch_size]
+  for start in 0..moves.size by batch_size {
+    batch = moves[start..].first_items(batch_size)
+    @play_moves(batch, edit played[..batch.size])
+    show(played[..batch.size])
+  }
 }
 
 // Plays a round for each move, and puts it in `played`.

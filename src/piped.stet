@@ -2,7 +2,7 @@
 part printer
 
 import io
-import ./game { Game }
+import ./game { Game, batch_size }
 import ./letters { NotAMove, Parser }
 import ./round { Round, Side, unplayed }
 import ./saved { Problem, Saver, Seed }
@@ -12,8 +12,6 @@ pub type Ending =
   | not_a_move(NotAMove)
   | unreadable(io.Error)
   | bad_file(Problem)
-
-const batch_size = 8192
 
 // Plays each H or T of standard input as it arrives, as a sitting of the game at `path` if there is
 // one. Whitespace is skipped. However it ends, the lines of all the new rounds have been printed.
@@ -56,16 +54,11 @@ fn play_input(edit current: Game, edit saver: Saver, is_quiet: Bool) {
       and any at in 0..moves.size { moves[at..].first_items(batch.size) == batch }
   }
 
-  var parser = Parser.new(), played = [unplayed; batch_size]
-  var printer = Printer { rounds: current.tally.rounds }
+  var parser = Parser.new(), printer = Printer { rounds: current.tally.rounds }
   while io.read_stdin_chunk() is some(chunk) {
     parser.read(chunk, moves => {
       saver.save(moves)
-      for start in 0..moves.size by batch_size {
-        batch = moves[start..].first_items(batch_size)
-        current.play_moves(batch, edit played[..batch.size])
-        if not is_quiet { printer.print(played[..batch.size]) }
-      }
+      current.play_in_batches(moves, played => if not is_quiet { printer.print(played) })
     })
   }
 }

@@ -3,7 +3,7 @@
 import io
 import ./game { Game }
 import ./letters { NotAMove, Parser }
-import ./round { Round, Side, unplayed }
+import ./round { Round, Side }
 
 // The seed for a new game. If the player chose it, a saved game has to have it too.
 pub data Seed { value: Int, is_chosen: Bool }
@@ -177,22 +177,13 @@ fn latest_ends(file: io.File, start: Size, size: Size) -> Deque<SittingEnd> {
   ends
 }
 
-const batch_size = 8192
-
 // If the moves aren't those that were surveyed, something else has edited the file.
 fn play_again(file: io.File, found: Survey, show: fn([Round])) -> Game {
-  var current = Game.new(found.seed), parser = Parser.new(first_line: 2)
-  var played = [unplayed; batch_size], offset = found.start
+  var current = Game.new(found.seed), parser = Parser.new(first_line: 2), offset = found.start
   for end in found.ends {
     rounds_before = current.tally.rounds
     file.read_with(at: offset, max_bytes: end.offset - offset, chunk => {
-      parser.read(
-        chunk,
-        moves => for batch in moves.chunks(batch_size) {
-          current.play_moves(batch, edit played[..batch.size])
-          show(played[..batch.size])
-        },
-      )
+      parser.read(chunk, moves => current.play_in_batches(moves, show))
     })
 
     if current.tally.rounds == rounds_before { fail file.error(:changed) }
