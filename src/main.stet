@@ -9,7 +9,7 @@ import ./opponents { Opponent }
 import ./piped
 import ./report
 import ./report_file
-import ./saved { Problem, Seed }
+import ./saved { Refusal, Seed }
 import ./screen
 import ./wording
 
@@ -40,19 +40,19 @@ Options is cli.Cli {
 
 Bots is cli.Cli { opponent as "OPPONENT", rounds as "-n --rounds" }
 
-fn run_game(path: Path?, seed: Seed, is_quiet: Bool, report_to: cli.File?) -> u8 {
+fn run_game(file: cli.File?, seed: Seed, is_quiet: Bool, report_to: cli.File?) -> u8 {
   if Terminal.is_terminal(:input) and Terminal.is_terminal(:output) {
-    run_on_screen(path, seed, report_to)
+    run_on_screen(file, seed, report_to)
   } else {
-    run_piped(path, seed, is_quiet, report_to)
+    run_piped(file, seed, is_quiet, report_to)
   }
 }
 
 // The report is printed after the screen has closed, so that it stays in the scrollback.
-fn run_on_screen(path: Path?, seed: Seed, report_to: cli.File?) -> u8 {
-  var (current, saver) = saved.resume(path, seed)
+fn run_on_screen(file: cli.File?, seed: Seed, report_to: cli.File?) -> u8 {
+  var (current, saver) = saved.resume(file, seed)
   ending = screen.play(edit current, edit saver) catch e {
-    if e is Problem(problem) { fail problem }
+    if e is Refusal(refusal) { fail refusal }
     return io.report(1, "penny: can't use the terminal: {e}")
   }
 
@@ -64,20 +64,20 @@ fn run_on_screen(path: Path?, seed: Seed, report_to: cli.File?) -> u8 {
   }
 }
 
-fn run_piped(path: Path?, seed: Seed, is_quiet: Bool, report_to: cli.File?) -> u8 {
-  match piped.play(path, seed, is_quiet) {
+fn run_piped(file: cli.File?, seed: Seed, is_quiet: Bool, report_to: cli.File?) -> u8 {
+  match piped.play(file, seed, is_quiet) {
     :finished(current, new_rounds) => {
       if not is_quiet and new_rounds > 0 { Console.print("") }
       give_report(report.describe(current, "you"), report_to)
     }
-    :not_a_move(at) => io.report(1, "penny: {system.unquoted_line(at.message())}")
+    :not_a_move(at) => stop(1, at.message())
     :unreadable(reason) => io.report(1, "penny: {reason}")
-    :bad_file(problem) => fail problem
+    :bad_file(refusal) => fail refusal
   }
 }
 
-fn run_replay(path: Path, seed: Seed, is_quiet: Bool, report_to: cli.File?) -> u8 {
-  finished = piped.replay(path, seed, is_quiet)
+fn run_replay(file: cli.File, seed: Seed, is_quiet: Bool, report_to: cli.File?) -> u8 {
+  finished = piped.replay(file, seed, is_quiet)
   if not is_quiet and finished.tally.rounds > 0 { Console.print("") }
   give_report(report.describe(finished, "you"), report_to)
 }
@@ -100,14 +100,14 @@ fn give_report(text: Str, report_to: cli.File?) -> u8 {
   }
 
   report_file.overwrite(file.path(), "{text}\n") catch problem {
-    return refuse(file, problem.message(), 1)
+    return stop(1, "{file.text()}: {problem.message()}")
   }
 
   0
 }
 
-fn refuse(file: cli.File, reason: Str, exit_code: u8) -> u8 {
-  message = "{file.text()}: {reason}"
+// Says why the run ends, and returns its exit code.
+fn stop(exit_code: u8, message: Str) -> u8 {
   io.report(exit_code, "penny: {system.unquoted_line(message)}")
 }
 
@@ -140,27 +140,13 @@ fn main() -> u8 {
   }
 
   match options.command else :play {
-    :play => return run_game(
-      options.game?.path(),
-      seed,
-      options.quiet,
-      options.report,
-    ) catch problem {
-      refuse(
-        options.game else panic("only a file has problems"),
-        problem.message(),
-        problem.exit_code(),
-      )
+    :play => return run_game(options.game, seed, options.quiet, options.report) catch refusal {
+      stop(refusal.exit_code(), refusal.message())
     }
     :replay(_) | :bots(_) if options.game is not none =>
       return cli.report(cli.invalid("penny", "--game is only for play"))
-    :replay(file) => return run_replay(
-      file.path(),
-      seed,
-      options.quiet,
-      options.report,
-    ) catch problem {
-      refuse(file, problem.message(), problem.exit_code())
+    :replay(file) => return run_replay(file, seed, options.quiet, options.report) catch refusal {
+      stop(refusal.exit_code(), refusal.message())
     }
     :bots(_) if options.quiet => return cli.report(cli.invalid("penny", "--quiet isn't for bots"))
     :bots(Bots { opponent: some(opponent), rounds }) =>

@@ -1,42 +1,43 @@
 // Plays moves that come from a file or from another program.
 part printer
 
+import cli
 import io
 import ./game { Game, batch_size }
 import ./letters { NotAMove, Parser }
 import ./round { Round, Side, unplayed }
-import ./saved { Problem, Saver, Seed }
+import ./saved { Refusal, Saver, Seed }
 
 pub type Ending =
   | finished(Game, new_rounds: Int)
   | not_a_move(NotAMove)
   | unreadable(io.Error)
-  | bad_file(Problem)
+  | bad_file(Refusal)
 
-// Plays each H or T of standard input as it arrives, as a sitting of the game at `path` if there is
+// Plays each H or T of standard input as it arrives, as a sitting of the game in `file` if there is
 // one. Whitespace is skipped. However it ends, the lines of all the new rounds have been printed.
-pub fn play(path: Path?, seed: Seed, is_quiet: Bool) -> Ending {
+pub fn play(file: cli.File?, seed: Seed, is_quiet: Bool) -> Ending {
   with Unprinted = queue.Queue<Batch>.new(most_batches_waiting), Helpers = cores.Crew<Bool>.new(1) {
-    if is_quiet { return play_to_end(path, seed, true) }
-    cores.with_threads(Helpers, () => play_to_end(path, seed, false), _ => print_from_queue())
+    if is_quiet { return play_to_end(file, seed, true) }
+    cores.with_threads(Helpers, () => play_to_end(file, seed, false), _ => print_from_queue())
   }
 }
 
 // This mustn't fail, since that would cancel the printing.
-fn play_to_end(path: Path?, seed: Seed, is_quiet: Bool) -> Ending {
-  ending = play_sitting(path, seed, is_quiet) catch problem { :bad_file(problem) }
+fn play_to_end(file: cli.File?, seed: Seed, is_quiet: Bool) -> Ending {
+  ending = play_sitting(file, seed, is_quiet) catch refusal { :bad_file(refusal) }
   queue.close(unprinted)
   ending
 }
 
-fn play_sitting(path: Path?, seed: Seed, is_quiet: Bool) -> Ending {
-  var (current, saver) = saved.resume(path, seed)
+fn play_sitting(file: cli.File?, seed: Seed, is_quiet: Bool) -> Ending {
+  var (current, saver) = saved.resume(file, seed)
   rounds_before = current.tally.rounds
   play_input(edit current, edit saver, is_quiet) catch e {
     ending: Ending = match e {
       NotAMove(at) => :not_a_move(at)
       io.Error(reason) => :unreadable(reason)
-      Problem(problem) => fail problem
+      Refusal(refusal) => fail refusal
     }
 
     saver.finish()
@@ -64,9 +65,9 @@ fn play_input(edit current: Game, edit saver: Saver, is_quiet: Bool) {
 }
 
 // Prints a saved game's rounds as if they came from a pipe, unless it's quiet.
-pub fn replay(path: Path, seed: Seed, is_quiet: Bool) -> Game {
+pub fn replay(file: cli.File, seed: Seed, is_quiet: Bool) -> Game {
   var text = List<u8>(), rounds = 0
-  saved.replay(path, seed, played => {
+  saved.replay(file, seed, played => {
     if not is_quiet { print_lines(rounds, played, edit text) }
     rounds += played.size
   })

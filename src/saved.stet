@@ -1,5 +1,6 @@
 // A game that's kept in a file: a line with its seed, and then a line of moves for each sitting.
 // The guesses aren't saved, since playing the moves again gives the same ones.
+import cli
 import io
 import ./game { Game }
 import ./letters { NotAMove, Parser }
@@ -8,7 +9,9 @@ import ./round { Round, Side }
 // The seed for a new game. If the player chose it, a saved game has to have it too.
 pub data Seed { value: Int, is_chosen: Bool }
 
-// Why a game's file can't be used.
+// A game's file that can't be used, by the name that the player gave, and why.
+pub data Refusal { name: Text, problem: Problem }
+
 pub type Problem =
   | not_a_game
   | not_a_move(NotAMove)
@@ -17,7 +20,13 @@ pub type Problem =
   | failed(io.Error)
   | unsaved(io.Error)
 
-pub fn Problem.message(self) -> Text {
+pub fn Refusal.message(self) -> Text { "{@name}: {@problem.message()}" }
+
+pub fn Refusal.exit_code(self) -> u8 {
+  if @problem is :other_seed(_) { 2 } else { 1 }
+}
+
+fn Problem.message(self) -> Text {
   match self {
     :not_a_game => "not a saved game"
     :not_a_move(at) => at.message()
@@ -28,33 +37,36 @@ pub fn Problem.message(self) -> Text {
   }
 }
 
-pub fn Problem.exit_code(self) -> u8 {
-  if self is :other_seed(_) { 2 } else { 1 }
-}
-
 // Adds one sitting to a game's file, and keeps other runs from playing that game until it's
 // dropped. With no file, it does nothing.
 pub program_only unique type Saver {
-  log: io.Appender? = none,
+  file: GameFile? = none,
   // Whether the file's last line has to be ended before this sitting's can begin.
   owes_line_end: Bool = false,
   has_moves: Bool = false,
 }
 
-// Returns the game that's in the file, or a new one if that's missing or empty or there's no path.
-pub fn resume(path: Path?, seed: Seed) -> (Game, Saver) {
-  some(named) = path else return (Game.new(seed.value), Saver {})
-  var log = open_log(named)
+program_only unique type GameFile { name: Text, log: io.Appender }
+
+// Returns the game that's in the file, or a new one if that's missing or empty or there's no file.
+pub fn resume(file: cli.File?, seed: Seed) -> (Game, Saver) {
+  some(named) = file else return (Game.new(seed.value), Saver {})
+  resume_from(named, seed) catch problem { fail Refusal { name: named.text(), problem } }
+}
+
+fn resume_from(named: cli.File, seed: Seed) -> (Game, Saver) {
+  var log = open_log(named.path())
   if log.size == 0 {
     // A file with part of a first line wouldn't open, so the empty one is replaced in one step. Its
     // lock is held meanwhile, so that nobody has added rounds to it.
-    io.save(named, "{first_line(seed.value)}\n") catch e { fail Problem.unsaved(e) }
-    log = open_log(named)
+    io.save(named.path(), "{first_line(seed.value)}\n") catch e { fail Problem.unsaved(e) }
+    log = open_log(named.path())
   }
 
   current = load(log.file, seed, _ => {})
   last_byte = log.file.read_exact(log.size - 1, 1) catch e { fail Problem.failed(e) }
-  (current, Saver { log, owes_line_end: last_byte != "\n".bytes })
+  file = GameFile { name: named.text(), log }
+  (current, Saver { file, owes_line_end: last_byte != "\n".bytes })
 }
 
 fn open_log(path: Path) -> io.Appender {
@@ -65,42 +77,50 @@ fn open_log(path: Path) -> io.Appender {
 
 // Call this before the moves are played, so that no result is seen until its round is saved.
 pub fn Saver.save(edit self, moves: [Side]) {
-  claim if succeeds and (old @log) is some(before) and moves.size > 0 {
+  claim if succeeds and (old @file) is some(before) and moves.size > 0 {
     spec line_end: [u8] = if old @owes_line_end { "\n" } else { "" }
-    @log is some(after)
-      and after.added
-        == before.added
+    @file is some(after)
+      and after.log.added
+        == before.log.added
           + line_end
           + moves.map(move => if move is :heads { u8('H') } else { u8('T') })
-      and after.synced_size == after.size
+      and after.log.synced_size == after.log.size
   }
 
-  edit log = @log else return
+  edit file = @file else return
   if moves.is_empty() { return }
-  if @owes_line_end { append(edit log, "\n") }
+  if @owes_line_end { file.append("\n") }
   @owes_line_end = false
-  append(edit log, moves.map(move => move.letter.bytes[0]))
+  file.append(moves.map(move => move.letter.bytes[0]))
   @has_moves = true
 }
 
 // Ends the sitting's line. A run that's killed doesn't, and leaves that to the next sitting.
 pub fn Saver.finish(take self) {
-  edit log = @log else return
-  if @has_moves { append(edit log, "\n") }
+  edit file = @file else return
+  if @has_moves { file.append("\n") }
 }
 
 // The Appender takes back a write that fails, and notices if the file is moved or edited meanwhile.
-fn append(edit log: io.Appender, text: [u8]) {
-  log.add(text) catch e { fail Problem.unsaved(e) }
-  log.sync() catch e { fail Problem.unsaved(e) }
+fn GameFile.append(edit self, text: [u8]) {
+  {
+    @log.add(text)
+    @log.sync()
+  } catch e {
+    fail Refusal { name: @name, problem: :unsaved(e) }
+  }
 }
 
 // Plays a saved game again, and passes its rounds to `show`. A file that's refused shows none.
-pub fn replay(path: Path, seed: Seed, show: fn([Round])) -> Game {
+pub fn replay(named: cli.File, seed: Seed, show: fn([Round])) -> Game {
   claim never uses files except [files.read, show]
 
-  file = io.open(path) catch e { fail Problem.failed(e) }
-  load(file, seed, show)
+  {
+    file = io.open(named.path()) catch e { fail Problem.failed(e) }
+    load(file, seed, show)
+  } catch problem {
+    fail Refusal { name: named.text(), problem }
+  }
 }
 
 // The file is read twice, a chunk at a time. Marking a break is too slow to do for millions of

@@ -6,7 +6,7 @@ import extra/term_ui as ui
 import extra/tui { Run, Style }
 import ./game { Game }
 import ./round { Round, Side }
-import ./saved { Problem, Saver }
+import ./saved { Refusal, Saver }
 import ./tally { Tally }
 import ./wording
 
@@ -32,13 +32,13 @@ const faint = Style { dim: true }
 pub fn play(edit current: Game, edit saver: Saver) -> ui.Ending {
   claim before Game.play(_, move) { last Saver.save(_, moves) returned _ and moves == [move] }
 
-  var recent = current.last_rounds(rounds_shown), unsaved: Problem? = none
+  var recent = current.last_rounds(rounds_shown), unsaved: Refusal? = none
   (ending, received) = terminal.full_screen(time_to_stop, display => with ScreenIo = display.io() {
     ui.run_without_undo(
       ui.Options { uses_mouse: false },
       (edit provider) => with ui.View = edit provider {
         view(edit current, edit recent, move => {
-          saver.save([move]) catch problem { unsaved = problem }
+          saver.save([move]) catch refusal { unsaved = refusal }
           unsaved is none
         })
       },
@@ -46,7 +46,7 @@ pub fn play(edit current: Game, edit saver: Saver) -> ui.Ending {
   })
 
   if received is some(signal) { Signals.exit_with_signal(signal) }
-  if unsaved is some(problem) { fail problem }
+  if unsaved is some(refusal) { fail refusal }
   ending
 }
 
