@@ -3,8 +3,10 @@ import cli
 import cores
 import io
 import system
+import terminal
 import ./game { Game }
 import ./league
+import ./letters { NotAMove }
 import ./opponents { Opponent }
 import ./piped
 import ./report
@@ -40,46 +42,90 @@ Options is cli.Cli {
 
 Bots is cli.Cli { opponent as "OPPONENT", rounds as "-n --rounds" }
 
-fn run_game(file: cli.File?, seed: Seed, is_quiet: Bool, report_to: cli.File?) -> u8 {
-  if Terminal.is_terminal(:input) and Terminal.is_terminal(:output) {
-    run_on_screen(file, seed, report_to)
-  } else {
-    run_piped(file, seed, is_quiet, report_to)
+// Says why the options don't suit the command, if they don't.
+fn Options.conflict(self) -> LogLine? {
+  match @command else :play {
+    :replay(_) | :bots(_) if @game is not none => "--game is only for play"
+    :bots(_) if @quiet => "--quiet isn't for bots"
+    :bots(Bots { opponent: none, .. }) if @report is not none => "--report isn't for the league"
+    else => none
   }
 }
 
-// The report is printed after the screen has closed, so that it stays in the scrollback.
-fn run_on_screen(file: cli.File?, seed: Seed, report_to: cli.File?) -> u8 {
-  var (current, saver) = saved.resume(file, seed)
-  ending = screen.play(edit current, edit saver) catch e {
-    if e is Refusal(refusal) { fail refusal }
-    return io.report(1, "penny: can't use the terminal: {e}")
-  }
+fn main() -> u8 {
+  options = cli.read<Options>("penny") catch e { return cli.report(e) }
+  if options.conflict() is some(reason) { return cli.report(cli.invalid("penny", reason)) }
 
-  saver.finish()
-  exit_code = give_report(report.describe(current, "you"), report_to)
-  match ending {
-    :interrupted if exit_code == 0 => 130  // This is how a shell reports Ctrl-C.
-    :interrupted | :quit => exit_code
-  }
-}
-
-fn run_piped(file: cli.File?, seed: Seed, is_quiet: Bool, report_to: cli.File?) -> u8 {
-  match piped.play(file, seed, is_quiet) {
-    :finished(current, new_rounds) => {
-      if not is_quiet and new_rounds > 0 { Console.print("") }
-      give_report(report.describe(current, "you"), report_to)
+  // Each of these ends the run with no report.
+  run(options) catch e {
+    match e {
+      Refusal(refusal) => stop(refusal.exit_code(), refusal.message())
+      NotAMove(at) => stop(1, at.message())
+      io.Error(unreadable) => io.report(1, "penny: {unreadable}")
+      system.FsError(_) | terminal.NoTerminal(_) =>
+        io.report(1, "penny: can't use the terminal: {e}")
     }
-    :not_a_move(at) => stop(1, at.message())
-    :unreadable(reason) => io.report(1, "penny: {reason}")
-    :bad_file(refusal) => fail refusal
   }
 }
 
-fn run_replay(file: cli.File, seed: Seed, is_quiet: Bool, report_to: cli.File?) -> u8 {
-  finished = piped.replay(file, seed, is_quiet)
-  if not is_quiet and finished.tally.rounds > 0 { Console.print("") }
-  give_report(report.describe(finished, "you"), report_to)
+// A game that's ready for its report. `player` is the pronoun that the report uses.
+data Finished { game: Game, player: Text = "you", is_interrupted: Bool = false }
+
+// Plays the command's game, and then gives its report. Returns the exit code.
+fn run(options: Options) -> u8 {
+  seed = Seed {
+    value: options.seed else Random.below(1_000_000_000),
+    is_chosen: options.seed is not none,
+  }
+
+  finished = match options.command else :play {
+    :play if has_screen() => play_on_screen(options.game, seed)
+    :play => Finished { game: piped.play(options.game, seed, options.quiet) }
+    :replay(file) => Finished { game: piped.replay(file, seed, options.quiet) }
+    :bots(Bots { opponent: some(opponent), rounds }) => play_duel(opponent, rounds, seed.value)
+    :bots(Bots { opponent: none, rounds }) => {
+      play_league(rounds, seed.value)
+      return 0  // It has a table, and no report.
+    }
+  }
+
+  exit_code = give_report(report.describe(finished.game, finished.player), options.report)
+
+  // 130 is how a shell reports Ctrl-C.
+  if exit_code == 0 and finished.is_interrupted { 130 } else { exit_code }
+}
+
+fn has_screen() -> Bool {
+  Terminal.is_terminal(:input) and Terminal.is_terminal(:output)
+}
+
+// The screen has closed when this returns, so the report stays in the scrollback.
+fn play_on_screen(file: cli.File?, seed: Seed) -> Finished {
+  var (current, saver) = saved.resume(file, seed)
+  ending = screen.play(edit current, edit saver)
+  saver.finish()
+  Finished { game: current, is_interrupted: ending is :interrupted }
+}
+
+fn play_duel(opponent: Opponent, rounds: Rounds, seed: Int) -> Finished {
+  Console.print("Playing {opponent.name} with seed {seed}. It {opponent.planted}.\n")
+  var current = Game.new(seed)
+  current.play_opponent(opponent, rounds, seed)
+  Finished { game: current, player: "it" }
+}
+
+// Prints each row as its heat ends.
+fn play_league(rounds: Rounds, seed: Int) {
+  Console.print("{rounds.with_noun("round", "rounds")} each, with seed {seed}.\n")
+  Console.print("opponent  guessed  ceiling  planted habit")
+  for heat in league.heats(cores.count()) {
+    for place, score in league.play_heat(heat, rounds, seed) {
+      opponent = heat[place]
+      guessed = wording.percent(score.caught, score.rounds).pad_start(7)
+      ceiling = "{opponent.ceiling.to_fixed(1)}%".pad_start(7)
+      Console.print("{opponent.name.pad_end(8)}  {guessed}  {ceiling}  {opponent.planted}")
+    }
+  }
 }
 
 // Prints a report, and then saves it if there's a file for it. Returns the exit code.
@@ -109,52 +155,4 @@ fn give_report(text: Str, report_to: cli.File?) -> u8 {
 // Says why the run ends, and returns its exit code.
 fn stop(exit_code: u8, message: Str) -> u8 {
   io.report(exit_code, "penny: {system.unquoted_line(message)}")
-}
-
-// Prints each row as its heat ends.
-fn run_league(rounds: Rounds, seed: Int) {
-  Console.print("{rounds.with_noun("round", "rounds")} each, with seed {seed}.\n")
-  Console.print("opponent  guessed  ceiling  planted habit")
-  for heat in league.heats(cores.count()) {
-    for place, score in league.play_heat(heat, rounds, seed) {
-      opponent = heat[place]
-      guessed = wording.percent(score.caught, score.rounds).pad_start(7)
-      ceiling = "{opponent.ceiling.to_fixed(1)}%".pad_start(7)
-      Console.print("{opponent.name.pad_end(8)}  {guessed}  {ceiling}  {opponent.planted}")
-    }
-  }
-}
-
-fn run_duel(opponent: Opponent, rounds: Rounds, seed: Int, report_to: cli.File?) -> u8 {
-  Console.print("Playing {opponent.name} with seed {seed}. It {opponent.planted}.\n")
-  var current = Game.new(seed)
-  current.play_opponent(opponent, rounds, seed)
-  give_report(report.describe(current, "it"), report_to)
-}
-
-fn main() -> u8 {
-  options = cli.read<Options>("penny") catch e { return cli.report(e) }
-  seed = Seed {
-    value: options.seed else Random.below(1_000_000_000),
-    is_chosen: options.seed is not none,
-  }
-
-  match options.command else :play {
-    :play => return run_game(options.game, seed, options.quiet, options.report) catch refusal {
-      stop(refusal.exit_code(), refusal.message())
-    }
-    :replay(_) | :bots(_) if options.game is not none =>
-      return cli.report(cli.invalid("penny", "--game is only for play"))
-    :replay(file) => return run_replay(file, seed, options.quiet, options.report) catch refusal {
-      stop(refusal.exit_code(), refusal.message())
-    }
-    :bots(_) if options.quiet => return cli.report(cli.invalid("penny", "--quiet isn't for bots"))
-    :bots(Bots { opponent: some(opponent), rounds }) =>
-      return run_duel(opponent, rounds, seed.value, options.report)
-    :bots(_) if options.report is not none =>
-      return cli.report(cli.invalid("penny", "--report isn't for the league"))
-    :bots(Bots { opponent: none, rounds }) => run_league(rounds, seed.value)
-  }
-
-  0
 }

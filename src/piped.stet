@@ -4,49 +4,34 @@ part printer
 import cli
 import io
 import ./game { Game, batch_size }
-import ./letters { NotAMove, Parser }
+import ./letters { Parser }
 import ./round { Round, Side, unplayed }
 import ./saved { Refusal, Saver, Seed }
 
-pub type Ending =
-  | finished(Game, new_rounds: Int)
-  | not_a_move(NotAMove)
-  | unreadable(io.Error)
-  | bad_file(Refusal)
-
 // Plays each H or T of standard input as it arrives, as a sitting of the game in `file` if there is
 // one. Whitespace is skipped. However it ends, the lines of all the new rounds have been printed.
-pub fn play(file: cli.File?, seed: Seed, is_quiet: Bool) -> Ending {
+pub fn play(file: cli.File?, seed: Seed, is_quiet: Bool) -> Game {
   with Unprinted = queue.Queue<Batch>.new(most_batches_waiting), Helpers = cores.Crew<Bool>.new(1) {
-    if is_quiet { return play_to_end(file, seed, true) }
-    cores.with_threads(Helpers, () => play_to_end(file, seed, false), _ => print_from_queue())
+    if is_quiet { return play_sitting(file, seed, true).0 }
+    (finished, new_rounds) = with_printing_thread(() => play_sitting(file, seed, false))
+    end_lines(new_rounds)
+    finished
   }
 }
 
-// This mustn't fail, since that would cancel the printing.
-fn play_to_end(file: cli.File?, seed: Seed, is_quiet: Bool) -> Ending {
-  ending = play_sitting(file, seed, is_quiet) catch refusal { :bad_file(refusal) }
-  queue.close(unprinted)
-  ending
-}
-
-fn play_sitting(file: cli.File?, seed: Seed, is_quiet: Bool) -> Ending {
+// Returns the game, and how many of its rounds are new.
+fn play_sitting(file: cli.File?, seed: Seed, is_quiet: Bool) -> (Game, Int) {
   var (current, saver) = saved.resume(file, seed)
   rounds_before = current.tally.rounds
   play_input(edit current, edit saver, is_quiet) catch e {
-    ending: Ending = match e {
-      NotAMove(at) => :not_a_move(at)
-      io.Error(reason) => :unreadable(reason)
-      Refusal(refusal) => fail refusal
-    }
-
-    saver.finish()
-    return ending
+    // Bad input still ends the sitting's line, unless it's the file that failed.
+    if e is not Refusal(_) { saver.finish() }
+    fail e
   }
 
   saver.finish()
   new_rounds = current.tally.rounds - rounds_before
-  :finished(current, new_rounds)
+  (current, new_rounds)
 }
 
 fn play_input(edit current: Game, edit saver: Saver, is_quiet: Bool) {
@@ -66,9 +51,12 @@ fn play_input(edit current: Game, edit saver: Saver, is_quiet: Bool) {
 
 // Prints a saved game's rounds as if they came from a pipe, unless it's quiet.
 pub fn replay(file: cli.File, seed: Seed, is_quiet: Bool) -> Game {
-  var text = List<u8>(), rounds = 0
-  saved.replay(file, seed, played => {
-    if not is_quiet { print_lines(rounds, played, edit text) }
-    rounds += played.size
+  var text = List<u8>(), printed = 0
+  finished = saved.replay(file, seed, played => if not is_quiet {
+    print_lines(printed, played, edit text)
+    printed += played.size
   })
+
+  end_lines(printed)
+  finished
 }

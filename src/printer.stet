@@ -40,6 +40,27 @@ fn Printer.print(edit self, played: [Round]) {
   @rounds += played.size
 }
 
+type Outcome<T, E> = returned(T) | failed(E)
+
+// Runs `body`, whose Printer may start the second thread, and waits until every line is printed. A
+// failure is held back until then, since it would cancel the printing.
+fn with_printing_thread<T: Copy + Owned, E: Copy + Owned>(body: concurrent fn() -> T fails E) -> T {
+  outcome = cores.with_threads(
+    Helpers,
+    () => {
+      held = Outcome<T, E>.returned(body()) catch e { :failed(e) }
+      queue.close(unprinted)
+      held
+    },
+    _ => print_from_queue(),
+  )
+
+  match take outcome {
+    :returned(value) => value
+    :failed(e) => fail e
+  }
+}
+
 fn print_from_queue() {
   var text = List<u8>()
   while queue.pop(unprinted) is :ok(batch) {
@@ -64,6 +85,11 @@ fn print_lines(rounds_before: Int, played: [Round], edit text: List<u8>) {
 
   // If output was lost, the runtime says so at the exit.
   _ = Stdout.flush()
+}
+
+// A blank line comes between the rounds and the report.
+fn end_lines(printed: Int) {
+  if printed > 0 { Console.print("") }
 }
 
 const line_ends: List<Text> =
