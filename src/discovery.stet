@@ -6,9 +6,10 @@
 // habits. Their figures come from the tally.
 import ./echoes { Lag, Relation }
 import ./habit { Action, Figures, Habit, Mark }
+import ./overlaps { Overlaps }
 import ./recount { Figure }
 import ./round { Round, Side }
-import ./tally { Snapshot, Tally }
+import ./tally { Tally }
 import ./window { Window }
 
 const most_habits = 5
@@ -90,7 +91,7 @@ fn cost_among(habits: Int) -> F64 { 2.0 * F64(habits).ln() }
 const echo_cost = cost_among(echoes.longest_lag - 1)
 
 // Returns the most telling habits, best first. If none is certain, it may return one hint.
-pub fn find_habits(counted: Tally) -> List<Finding> {
+pub fn find_habits(counted: Tally, overlaps: Overlaps) -> List<Finding> {
   claim every finding in result { finding.is_true_of(counted.game) }
 
   // Copying and playing the opposite are one kind of habit, which is told once and never as a hint.
@@ -104,12 +105,12 @@ pub fn find_habits(counted: Tally) -> List<Finding> {
     invariant findings.count(finding => finding.pattern is :echo(_, _))
       <= Int(known.any(pattern => pattern is :echo(_, _)))
 
-    (best, evidence) = best_pattern(counted, groups, known) else break
+    (best, evidence) = best_pattern(counted, overlaps, groups, known) else break
     could_be_luck = evidence < firm_evidence
     if could_be_luck and not findings.is_empty() { break }
     findings.push(Finding { pattern: best, figures: best.figures(counted), could_be_luck })
     if could_be_luck { break }
-    if best is :echo(lag, _) { groups = split_by_echo(counted, groups, lag) }
+    if best is :echo(lag, _) { groups = split_by_echo(overlaps, groups, lag) }
     known.push(best)
     fit(edit groups, known)
   }
@@ -117,18 +118,7 @@ pub fn find_habits(counted: Tally) -> List<Finding> {
   findings
 }
 
-fn Pattern.figures(self, counted: Tally) -> Figures {
-  claim every figure: Figure {
-    recount.quoted(result, figure) == @recount(counted.game, figure)
-  }
-
-  match self {
-    :cued(cued) => counted.figures(cued)
-    :echo(lag, relation) => counted.echoes.figures(lag, relation)
-  }
-}
-
-pub fn Pattern.figures_at(self, counted: Snapshot) -> Figures {
+pub fn Pattern.figures(self, counted: Tally) -> Figures {
   claim every figure: Figure {
     recount.quoted(result, figure) == @recount(counted.game, figure)
   }
@@ -151,11 +141,11 @@ fn groups_of(counted: Tally) -> List<Group> {
 }
 
 // Divides each window's rounds by the move from `lag` rounds before.
-fn split_by_echo(counted: Tally, groups: [Group], lag: Lag) -> List<Group> {
+fn split_by_echo(overlaps: Overlaps, groups: [Group], lag: Lag) -> List<Group> {
   var parts = List<Group>()
   for group in groups {
-    heads = counted.overlaps.count_after_heads(group.recent, lag)
-    early = counted.overlaps.count_too_early(group.recent, lag)
+    heads = overlaps.count_after_heads(group.recent, lag)
+    early = overlaps.count_too_early(group.recent, lag)
     tails = group.rounds - heads - early
     if heads > 0 {
       parts.push(Group { ..group, earlier: :heads, rounds: heads })
@@ -172,28 +162,33 @@ fn split_by_echo(counted: Tally, groups: [Group], lag: Lag) -> List<Group> {
 }
 
 // The tally doesn't say how two echoes overlap, so the model can know only one.
-fn best_pattern(counted: Tally, groups: [Group], known: [Pattern]) -> (Pattern, F64)? {
+fn best_pattern(
+  counted: Tally,
+  overlaps: Overlaps,
+  groups: [Group],
+  known: [Pattern],
+) -> (Pattern, F64)? {
   claim if result is some((:echo(_, _), evidence)) {
     evidence > firm_evidence and not known.any(pattern => pattern is :echo(_, _))
   }
 
   cued = best_cued(groups, known)
   if known.any(pattern => pattern is :echo(_, _)) { return cued }
-  (echo, evidence) = best_echo(counted, groups) else return cued
+  (echo, evidence) = best_echo(counted, overlaps, groups) else return cued
   if cued is some((_, to_beat)) and evidence <= to_beat { return cued }
   (echo, evidence)
 }
 
 // Returns the echo to tell, and the evidence that there is one. An echo is never a hint. A lag of 1
 // is left out, since that's the habit of keeping the same side or switching.
-fn best_echo(counted: Tally, groups: [Group]) -> (Pattern, F64)? {
+fn best_echo(counted: Tally, overlaps: Overlaps, groups: [Group]) -> (Pattern, F64)? {
   claim if result is some((_, evidence)) { evidence > firm_evidence }
 
   var strongest: Lag? = none, to_beat = firm_evidence
   for lag in 2..=echoes.longest_lag {
     invariant to_beat >= firm_evidence and (strongest is none or to_beat > firm_evidence)
 
-    (echo, trial) = try_echo(counted, groups, lag)
+    (echo, trial) = try_echo(overlaps, groups, lag)
     evidence = trial.surprise() - echo_cost
 
     // A shorter echo that nearly fits has had more chances, so it could outweigh the loop itself.
@@ -207,7 +202,7 @@ fn best_echo(counted: Tally, groups: [Group]) -> (Pattern, F64)? {
     }
   }
 
-  echo = shortest_echo(counted, groups, try strongest)
+  echo = shortest_echo(overlaps, groups, try strongest)
   if echo is :echo(lag, relation) and stands_out(counted, lag, relation) {
     (echo, to_beat)
   } else {
@@ -242,11 +237,11 @@ fn share_followed(counted: Tally, lags: [Lag], relation: Relation) -> F64 {
 // A loop shows about equally at each multiple of its length, or of its half if the other half is
 // the opposite, so luck decides which is strongest. A shorter one is told if its own figures are
 // certain, even if a known cue explains a part of it.
-fn shortest_echo(counted: Tally, groups: [Group], longest: Lag) -> Pattern {
-  (echo, trial) = try_echo(counted, groups, longest)
+fn shortest_echo(overlaps: Overlaps, groups: [Group], longest: Lag) -> Pattern {
+  (echo, trial) = try_echo(overlaps, groups, longest)
   for lag in 2..longest {
     if longest % lag != 0 { continue }
-    (shorter, shorter_trial) = try_echo(counted, groups, lag)
+    (shorter, shorter_trial) = try_echo(overlaps, groups, lag)
 
     // Two opposites make a copy.
     implies_opposite = shorter is :echo(_, :opposite) and (longest / lag) % 2 == 1
@@ -254,7 +249,7 @@ fn shortest_echo(counted: Tally, groups: [Group], longest: Lag) -> Pattern {
         and shorter_trial.surprise_to_coin() - echo_cost > firm_evidence
         and shorter_trial.surprise() > firm_evidence
         and not trial.clearly_beats(shorter_trial) {
-      return shortest_echo(counted, groups, lag)
+      return shortest_echo(overlaps, groups, lag)
     }
   }
 
@@ -262,8 +257,8 @@ fn shortest_echo(counted: Tally, groups: [Group], longest: Lag) -> Pattern {
 }
 
 // Returns the echo at this lag, facing the way that the player leans, and its trial.
-fn try_echo(counted: Tally, groups: [Group], lag: Lag) -> (Pattern, Trial) {
-  parts = split_by_echo(counted, groups, lag)
+fn try_echo(overlaps: Overlaps, groups: [Group], lag: Lag) -> (Pattern, Trial) {
+  parts = split_by_echo(overlaps, groups, lag)
   is_copied = compare(parts, :echo(lag, :same)).over_coin() > 0.0
   leaning = Pattern.echo(lag, if is_copied { :same } else { :opposite })
   (leaning, compare(parts, leaning))

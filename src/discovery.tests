@@ -1,13 +1,17 @@
 import random
 import ./game { Game }
-import ./games { game_of, tally_of }
+import ./games { game_of, overlaps_of, tally_of }
 import ./opponents { Opponent }
 import ./round { Round, Side, unplayed }
 
 fn findings_for(opponent: Opponent, rounds: Int, seed: Int) -> List<Finding> {
   var current = Game.new(seed, 256)
   current.play_opponent(opponent, rounds, seed)
-  find_habits(current.tally)
+  find_habits(current.tally, current.overlaps)
+}
+
+fn findings_of(played: [Round]) -> List<Finding> {
+  find_habits(tally_of(played), overlaps_of(played))
 }
 
 fn firm_habits(findings: [Finding]) -> List<Pattern> {
@@ -58,7 +62,7 @@ fn looping(tune: [Side], slips: F64, rounds: Int, seed: Int) -> List<Round> {
   })
 }
 
-fn firm_habits_of(played: [Round]) -> List<Pattern> { firm_habits(find_habits(tally_of(played))) }
+fn firm_habits_of(played: [Round]) -> List<Pattern> { firm_habits(findings_of(played)) }
 
 test "a planted habit is found, without its shadows" {
   (opponent, planted) = each(
@@ -155,9 +159,10 @@ test "in a short game with many slips, a multiple isn't told where the loop's ow
   :echo(lag, relation) = echo_of(tune) else panic("a loop is an echo")
   var wrong_seeds = List<Int>()
   for seed in 0..200 {
-    counted = tally_of(looping(tune, 0.15, 200, seed))
+    played = looping(tune, 0.15, 200, seed)
+    counted = tally_of(played)
     missed = share_missed(counted.echoes.figures(lag, relation))
-    for finding in find_habits(counted) {
+    for finding in find_habits(counted, overlaps_of(played)) {
       :echo(told, _) = finding.pattern else continue
       will_do = missed <= 1.0 / 3.0 and share_missed(finding.figures) >= 0.75 * missed
       if told > lag and told % lag == 0 and will_do { wrong_seeds.push(seed) }
@@ -202,8 +207,7 @@ test "of copying and playing the opposite, only the stronger is told" {
 // The first game is one round too short for the habit to be certain.
 test "playing the opposite is never a hint" {
   tune = game_of("hhthtttt").map(round => round.move)
-  told =
-    [22, 23].map(rounds => find_habits(tally_of(looping(tune + flipped(tune), 0.0, rounds, 1))))
+  told = [22, 23].map(rounds => findings_of(looping(tune + flipped(tune), 0.0, rounds, 1)))
   expect not told[0].any(finding => finding.pattern is :echo(_, _))
   expect firm_habits(told[1]) == [:echo(8, :opposite)]
 }
@@ -249,8 +253,9 @@ test "whatever the mix of a cue and an echo, the report has the player's habits 
       Planted { pattern: :cued(cued), odds: cued_odds },
       Planted { pattern: :echo(lag, relation), odds: echo_odds },
     ].filter(planted => planted.odds > 1.0)
-    counted = tally_of(game_with(habits, 3000, seed))
-    told = firm_habits(find_habits(counted))
+    played = game_with(habits, 3000, seed)
+    counted = tally_of(played)
+    told = firm_habits(find_habits(counted, overlaps_of(played)))
 
     // Someone who mostly plays heads may lean to the opposite, and still not play it half the time.
     figures = counted.echoes.figures(lag, :opposite)
@@ -361,13 +366,13 @@ test "two habits of one player are both found" {
 }
 
 test "a habit without exceptions is told once" {
-  expect find_habits(tally_of(game_of("t".repeat(40)))).map(finding => finding.pattern)
+  expect findings_of(game_of("t".repeat(40))).map(finding => finding.pattern)
     == [:cued(Habit { cue: [], action: :play(:tails) })]
 }
 
 test "a little evidence is only a hint, and less is nothing" {
-  expect find_habits(tally_of(game_of("hhhhh"))).map(finding => finding.could_be_luck) == [true]
-  expect find_habits(tally_of(game_of(each("", "h", "hT")))).is_empty()
+  expect findings_of(game_of("hhhhh")).map(finding => finding.could_be_luck) == [true]
+  expect findings_of(game_of(each("", "h", "hT"))).is_empty()
 }
 
 test "a fair coin is seldom said to have a habit" {
@@ -382,8 +387,9 @@ test "each finding is new, was mostly followed, and has the tally's figures" (
   stretch: [Round; 7],
   rest: List<Round>,
 ) {
-  counted = tally_of(List.filled_by(70, i => stretch[i % 7]) + rest)
-  findings = find_habits(counted)
+  played = List.filled_by(70, i => stretch[i % 7]) + rest
+  counted = tally_of(played)
+  findings = find_habits(counted, overlaps_of(played))
   for finding in findings {
     expect finding.figures == match finding.pattern {
       :cued(cued) => counted.figures(cued)

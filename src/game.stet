@@ -1,8 +1,9 @@
 // A game in progress: the reader, and the tally of every round that it has played.
 import ./opponents { Opponent, Player }
+import ./overlaps { Overlaps }
 import ./reader { Reader }
 import ./round { Round, Side, unplayed }
-import ./tally { Snapshot, Tally }
+import ./tally { Tally }
 
 // The report has at most this many lines about sittings, so only this many breaks have to be
 // marked.
@@ -13,14 +14,16 @@ pub const batch_size = 8192
 pub type Game {
   pub readonly reader: Reader,
   pub readonly tally: Tally,
+  pub readonly overlaps: Overlaps,
   // Where the latest sittings ended, in order.
   pub readonly breaks: List<Break> = [],
 }
   claim @tally.game == @reader.game and @reader.is_fair()
+  claim @overlaps.game == @tally.game
   claim every stop in @breaks { stop.is_true_of(@tally.game) }
 
 // How the game stood after this many sittings.
-pub data Break { sittings: Int, counted: Snapshot }
+pub data Break { sittings: Int, counted: Tally }
 
 pub spec fn Break.is_true_of(self, game: [Round]) -> Bool {
   @counted.rounds <= game.size and @counted.game == game[..@counted.rounds]
@@ -30,7 +33,7 @@ pub fn Game.new(seed: Int, slot_count: Size = reader.usual_slot_count) -> Game {
   require slot_count > 0
   claim result.tally.game.is_empty()
 
-  Game { reader: Reader.new(seed, slot_count), tally: Tally.new() }
+  Game { reader: Reader.new(seed, slot_count), tally: Tally.new(), overlaps: Overlaps.new() }
 }
 
 pub fn Game.play(edit self, move: Side) -> Round {
@@ -40,6 +43,7 @@ pub fn Game.play(edit self, move: Side) -> Round {
 
   played = @reader.play(move)
   @tally.add(played)
+  @overlaps.add_all([played])
   played
 }
 
@@ -62,13 +66,17 @@ pub fn Game.play_moves(edit self, moves: [Side], edit played: [Round]) {
 
   @reader.play_all(edit played, (at, _) => moves[at])
   @tally.add_all(played)
+  @overlaps.add_all(played)
 }
 
 pub fn Game.play_opponent(edit self, opponent: Opponent, rounds: Int, seed: Int) {
   claim @tally.rounds == old @tally.rounds + max(rounds, 0)
 
   var player = Player.new(opponent, seed)
-  player.play(edit @reader, rounds, played => @tally.add_all(played))
+  player.play(edit @reader, rounds, played => {
+    @tally.add_all(played)
+    @overlaps.add_all(played)
+  })
 }
 
 // Returns this many of the latest rounds, or all that there are, with the oldest first.
@@ -83,12 +91,13 @@ pub fn Game.last_rounds(self, count: Size) -> List<Round> {
 pub fn Game.end_sitting(edit self, number: Int) {
   require @tally.rounds > (@breaks.last()?.counted.rounds else 0)
   claim identical(@reader, old @reader) and identical(@tally, old @tally)
+  claim identical(@overlaps, old @overlaps)
   claim @breaks.size == old @breaks.size + 1 and @breaks[..old @breaks.size] == old @breaks
   claim @breaks.last() is some(stop)
     and stop.sittings == number
     and stop.counted.game == @tally.game
 
-  @breaks.push(Break { sittings: number, counted: @tally.snapshot() })
+  @breaks.push(Break { sittings: number, counted: @tally })
 }
 
 // Returns the breaks that come between the report's lines about sittings. A break that no round has

@@ -1,4 +1,5 @@
 // Helpers for writing games in tests.
+import ./overlaps { Overlaps }
 import ./round { Round, Side }
 import ./tally { Tally }
 
@@ -14,4 +15,10 @@ pub fn tally_of(game: [Round]) -> Tally {
   var counted = Tally.new()
   for round in game { counted.add(round) }
   counted
+}
+
+pub fn overlaps_of(game: [Round]) -> Overlaps {
+  var overlaps = Overlaps.new()
+  for round in game { overlaps.add_all([round]) }
+  overlaps
 }

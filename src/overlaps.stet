@@ -1,6 +1,6 @@
 // How the windows overlap with the echoes: for the rounds that ended with each window, what had
 // been played at each lag. That shows whether an echo and a cue are two habits or one. No figure is
-// quoted from here.
+// quoted from here, so a game keeps these apart from its tally, which is copied at each break.
 import ./echoes { Lag, longest_lag }
 import ./round { Round }
 import ./window { Window }
@@ -14,13 +14,19 @@ pub type Overlaps {
   // The windows of the first rounds, for which some lags reach back before the game.
   opening: [Window; longest_lag] = [window.empty; longest_lag],
   opening_size: Size = 0,
+  // The rounds that were counted. Only claims can read them, and they take no memory.
+  pub readonly game: ProofOnly<List<Round>> = proof_only([]),
 } where after_heads.size == window.count, opening_size <= longest_lag
 
 pub fn Overlaps.new() -> Overlaps {
+  claim result.game.is_empty()
+
   Overlaps { after_heads: List.filled(window.count, [0; longest_lag]) }
 }
 
 pub simd fn Overlaps.add_all(edit self, played: [Round]) {
+  claim @game == old @game + played
+
   var recent = @recent, heads = @earlier_heads
   for round in played {
     recent = window.push(recent, round)
@@ -38,6 +44,7 @@ pub simd fn Overlaps.add_all(edit self, played: [Round]) {
 
   @recent = recent
   @earlier_heads = heads
+  @game = proof_only(@game + played)
 }
 
 // How many rounds ended with this window, and came `lag` rounds after heads.

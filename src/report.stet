@@ -4,7 +4,7 @@ import ./game { Break, Game }
 import ./habit { Figures }
 import ./recount
 import ./round { Round }
-import ./tally { Snapshot, Tally }
+import ./tally { Tally }
 import ./trend
 import ./wording
 
@@ -69,8 +69,8 @@ fn sitting_lines(finished: Game) -> List<Text> {
 
   breaks = finished.breaks_told()
   latest = breaks.last() else return []
-  now = Break { sittings: latest.sittings + 1, counted: finished.tally.snapshot() }
-  stops = [Break { sittings: 0, counted: Snapshot.new() }] + breaks + [now]
+  now = Break { sittings: latest.sittings + 1, counted: finished.tally }
+  stops = [Break { sittings: 0, counted: Tally.new() }] + breaks + [now]
   var lines: List<Text> = [""]
   for i in 1..stops.size {
     invariant lines.size == i
@@ -115,7 +115,7 @@ fn sitting_line(start: Break, end: Break, played: ProofOnly<List<Round>>) -> Tex
 
 // A blank line and a heading, and then four lines for each habit, or six after a break.
 fn habit_lines(finished: Game, player: Str) -> List<Text> {
-  spec found = discovery.find_habits(finished.tally)
+  spec found = discovery.find_habits(finished.tally, finished.overlaps)
   spec step = if finished.breaks_told().is_empty() { 4 } else { 6 }
   claim result.size == 2 + step * found.size
   claim every i, finding in found {
@@ -140,7 +140,7 @@ fn habit_lines(finished: Game, player: Str) -> List<Text> {
     }
   }
 
-  findings = discovery.find_habits(finished.tally)
+  findings = discovery.find_habits(finished.tally, finished.overlaps)
   var lines: List<Text> = ["", heading(findings)]
   for i, finding in findings {
     invariant lines.size == 2 + step * i
@@ -170,7 +170,7 @@ fn habit_lines(finished: Game, player: Str) -> List<Text> {
     lines.push(title(i + 1, finding.pattern, player))
     lines.append(figure_lines(finding))
     if finished.breaks_told().last() is some(latest) {
-      lines.append(progress_lines(finding.pattern.figures_at(latest.counted), finding.figures))
+      lines.append(progress_lines(finding.pattern.figures(latest.counted), finding.figures))
     }
   }
 

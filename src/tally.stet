@@ -5,7 +5,6 @@ part proofs/tally
 
 import ./echoes { Echoes }
 import ./habit { Figures, Habit }
-import ./overlaps { Overlaps }
 import ./recount { Figure }
 import ./round { Round }
 import ./window { Window }
@@ -17,7 +16,6 @@ pub type Tally {
   // How many rounds ended with each window.
   pub readonly counts: List<Int>,
   pub readonly echoes: Echoes,
-  pub readonly overlaps: Overlaps,
   recent: Window,
   // Every round so far. Only claims can read it, and it takes no memory.
   pub readonly game: ProofOnly<List<Round>>,
@@ -37,7 +35,6 @@ pub fn Tally.new() -> Tally {
     caught: 0,
     counts: List.filled(window.count, 0),
     echoes: Echoes.new(),
-    overlaps: Overlaps.new(),
     recent: window.empty,
     game: proof_only([]),
   }
@@ -52,7 +49,6 @@ pub fn Tally.add(edit self, round: Round) {
   @recent = window.push(@recent, round)
   @counts[@recent] += 1
   @echoes.add(round)
-  @overlaps.add_all([round])
 
   prove every habit: Habit, figure: Figure {
     total(@counts, habit, figure, window.count) == recount.of_habit(@game, habit, figure)
@@ -93,7 +89,6 @@ pub fn Tally.add_all(edit self, played: [Round]) {
   @caught += caught
   @recent = recent
   @echoes.add_all(played)
-  @overlaps.add_all(played)
 }
 
 pub fn Tally.figures(self, habit: Habit) -> Figures {
@@ -101,58 +96,13 @@ pub fn Tally.figures(self, habit: Habit) -> Figures {
     recount.quoted(result, figure) == recount.of_habit(@game, habit, figure)
   }
 
-  figures_from(@counts, habit)
-}
-
-// What a tally said at one point of a game. It leaves out what's only needed to go on counting or
-// to choose habits, which is most of a tally's memory.
-pub type Snapshot {
-  pub readonly rounds: Int = 0,
-  pub readonly caught: Int = 0,
-  counts: List<Int> = List.filled(window.count, 0),
-  pub readonly echoes: Echoes = Echoes.new(),
-  pub readonly game: ProofOnly<List<Round>> = proof_only([]),
-} where counts.size == window.count
-  claim @rounds == @game.size and @caught == @game.count(round => round.move == round.guess)
-  claim @echoes.game == @game
-  claim every habit: Habit, figure: Figure {
-    total(@counts, habit, figure, window.count) == recount.of_habit(@game, habit, figure)
-  }
-
-// Returns the snapshot of a game that hasn't begun.
-pub fn Snapshot.new() -> Snapshot {
-  claim result.game.is_empty()
-
-  Snapshot {}
-}
-
-pub fn Tally.snapshot(self) -> Snapshot {
-  claim result.game == @game
-
-  Snapshot { rounds: @rounds, caught: @caught, counts: @counts, echoes: @echoes, game: @game }
-}
-
-pub fn Snapshot.figures(self, habit: Habit) -> Figures {
-  claim every figure: Figure {
-    recount.quoted(result, figure) == recount.of_habit(@game, habit, figure)
-  }
-
-  figures_from(@counts, habit)
-}
-
-fn figures_from(counts: [Int], habit: Habit) -> Figures {
-  require counts.size == window.count
-  claim every figure: Figure {
-    recount.quoted(result, figure) == total(counts, habit, figure, window.count)
-  }
-
   var figures = Figures {}
   for recent in 1..window.count {
     invariant every figure: Figure {
-      recount.quoted(figures, figure) == total(counts, habit, figure, recent)
+      recount.quoted(figures, figure) == total(@counts, habit, figure, recent)
     }
 
-    times = counts[recent]
+    times = @counts[recent]
     if times == 0 { continue }
     side = habit.calls_for(recent) else continue
     round = window.round_at(recent, 0) else panic("a window that was counted has a round")

@@ -81,7 +81,6 @@ test "a batch of one round over and over overflows no count" {
 fn is_same_tally(first: Tally, second: Tally) -> Bool {
   (first.rounds, first.caught, first.recent) == (second.rounds, second.caught, second.recent)
     and first.counts == second.counts
-    and first.overlaps == second.overlaps
     and every lag in 1..=echoes.longest_lag {
       Relation.all.all(
         relation => first.echoes.figures(lag, relation) == second.echoes.figures(lag, relation)
