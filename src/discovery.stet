@@ -4,7 +4,9 @@
 // more than usual after one loss, and after three. So habits are chosen one at a time, each for
 // being the biggest surprise to a model that already knows the earlier ones. The model only chooses
 // habits. Their figures come from the tally.
-import ./echoes { Lag, Relation }
+part distances
+
+import ./echoes { Echo, Lag, Relation }
 import ./habit { Action, Figures, Habit, Mark }
 import ./overlaps { Overlaps }
 import ./recount { Figure }
@@ -23,13 +25,13 @@ const firm_evidence = 8.0
 // move the player's chances by this much.
 const smallest_effect = 0.02
 
-pub type Pattern = cued(Habit) | echo(Lag, Relation)
+pub type Pattern = cued(Habit) | echo(Echo)
 pub data Finding { pattern: Pattern, figures: Figures, could_be_luck: Bool }
 
 pub spec fn Pattern.recount(self, game: [Round], figure: Figure) -> Int {
   match self {
     :cued(cued) => recount.of_habit(game, cued, figure)
-    :echo(lag, relation) => recount.of_echo(game, lag, relation, figure)
+    :echo(echo) => recount.of_echo(game, echo.lag, echo.relation, figure)
   }
 }
 
@@ -52,8 +54,8 @@ data Group {
 fn Pattern.calls_for(self, group: Group) -> Side? {
   match self {
     :cued(cued) => cued.calls_for(group.recent)
-    :echo(_, :same) => group.earlier
-    :echo(_, :opposite) => (try group.earlier).opposite()
+    :echo(echo) if echo.relation is :same => group.earlier
+    :echo(_) => (try group.earlier).opposite()
   }
 }
 
@@ -88,29 +90,25 @@ fn family(marks: [Mark], length: Int, action: Action) -> List<Candidate> {
 // The more habits that are tried, the more evidence the best of them has by luck alone.
 fn cost_among(habits: Int) -> F64 { 2.0 * F64(habits).ln() }
 
-const echo_cost = cost_among(echoes.longest_lag - 1)
-
 // Returns the most telling habits, best first. If none is certain, it may return one hint.
 pub fn find_habits(counted: Tally, overlaps: Overlaps) -> List<Finding> {
   claim every finding in result { finding.is_true_of(counted.game) }
 
   // Copying and playing the opposite are one kind of habit, which is told once and never as a hint.
-  claim result.count(finding => finding.pattern is :echo(_, _)) <= 1
-  claim every finding in result {
-    not (finding.pattern is :echo(_, _) and finding.could_be_luck)
-  }
+  claim result.count(finding => finding.pattern is :echo(_)) <= 1
+  claim every finding in result { not (finding.pattern is :echo(_) and finding.could_be_luck) }
 
   var groups = groups_of(counted), known = List<Pattern>(), findings = List<Finding>()
   while known.size < most_habits {
-    invariant findings.count(finding => finding.pattern is :echo(_, _))
-      <= Int(known.any(pattern => pattern is :echo(_, _)))
+    invariant findings.count(finding => finding.pattern is :echo(_))
+      <= Int(known.any(pattern => pattern is :echo(_)))
 
     (best, evidence) = best_pattern(counted, overlaps, groups, known) else break
     could_be_luck = evidence < firm_evidence
     if could_be_luck and not findings.is_empty() { break }
     findings.push(Finding { pattern: best, figures: best.figures(counted), could_be_luck })
     if could_be_luck { break }
-    if best is :echo(lag, _) { groups = split_by_echo(overlaps, groups, lag) }
+    if best is :echo(echo) { groups = split_by_echo(overlaps, groups, echo.lag) }
     known.push(best)
     fit(edit groups, known)
   }
@@ -125,7 +123,7 @@ pub fn Pattern.figures(self, counted: Tally) -> Figures {
 
   match self {
     :cued(cued) => counted.figures(cued)
-    :echo(lag, relation) => counted.echoes.figures(lag, relation)
+    :echo(echo) => counted.echoes.figures(echo.lag, echo.relation)
   }
 }
 
@@ -168,105 +166,20 @@ fn best_pattern(
   groups: [Group],
   known: [Pattern],
 ) -> (Pattern, F64)? {
-  claim if result is some((:echo(_, _), evidence)) {
-    evidence > firm_evidence and not known.any(pattern => pattern is :echo(_, _))
+  claim if result is some((:echo(_), evidence)) {
+    evidence > firm_evidence and not known.any(pattern => pattern is :echo(_))
   }
 
   cued = best_cued(groups, known)
-  if known.any(pattern => pattern is :echo(_, _)) { return cued }
+  if known.any(pattern => pattern is :echo(_)) { return cued }
   (echo, evidence) = best_echo(counted, overlaps, groups) else return cued
   if cued is some((_, to_beat)) and evidence <= to_beat { return cued }
-  (echo, evidence)
-}
-
-// Returns the echo to tell, and the evidence that there is one. An echo is never a hint. A lag of 1
-// is left out, since that's the habit of keeping the same side or switching.
-fn best_echo(counted: Tally, overlaps: Overlaps, groups: [Group]) -> (Pattern, F64)? {
-  claim if result is some((_, evidence)) { evidence > firm_evidence }
-
-  var strongest: Lag? = none, to_beat = firm_evidence
-  for lag in 2..=echoes.longest_lag {
-    invariant to_beat >= firm_evidence and (strongest is none or to_beat > firm_evidence)
-
-    (echo, trial) = try_echo(overlaps, groups, lag)
-    evidence = trial.surprise() - echo_cost
-
-    // A shorter echo that nearly fits has had more chances, so it could outweigh the loop itself.
-    if trial.is_exact_loop(lag) {
-      return if evidence > firm_evidence { (echo, evidence) } else { none }
-    }
-
-    if evidence > to_beat {
-      strongest = lag
-      to_beat = evidence
-    }
-  }
-
-  echo = shortest_echo(overlaps, groups, try strongest)
-  if echo is :echo(lag, relation) and stands_out(counted, lag, relation) {
-    (echo, to_beat)
-  } else {
-    none
-  }
-}
-
-// Whether an echo fits better than the lags around it, by over three standard deviations. The model
-// takes each habit to be steady, so one that changes in mid-game surprises it at every lag, and so
-// does a loop of heads and tails. Those lift nearby lags alike, but may lift the odd ones and the
-// even ones differently.
-fn stands_out(counted: Tally, lag: Lag, relation: Relation) -> Bool {
-  usual = if lag == 2 {
-    // All the even lags are its multiples, so it has to beat the odd ones, whichever way they lean.
-    max(share_followed(counted, [1, 3], :same), share_followed(counted, [1, 3], :opposite))
-  } else {
-    nearby = [lag - 4, lag - 2, lag + 2, lag + 4].filter_map(other => Lag.of(other))
-    share_followed(counted, nearby.filter(other => other % lag != 0), relation)
-  }
-
-  share = share_followed(counted, [lag], relation)
-  chances = F64(counted.echoes.figures(lag, relation).chances)
-  share - usual > 3.0 * (share * (1.0 - share) / chances).sqrt()
-}
-
-// The share of their chances in which the echoes at these lags were followed.
-fn share_followed(counted: Tally, lags: [Lag], relation: Relation) -> F64 {
-  figures = lags.map(lag => counted.echoes.figures(lag, relation))
-  F64(figures.sum(one => one.followed)) / F64(figures.sum(one => one.chances))
-}
-
-// A loop shows about equally at each multiple of its length, or of its half if the other half is
-// the opposite, so luck decides which is strongest. A shorter one is told if its own figures are
-// certain, even if a known cue explains a part of it.
-fn shortest_echo(overlaps: Overlaps, groups: [Group], longest: Lag) -> Pattern {
-  (echo, trial) = try_echo(overlaps, groups, longest)
-  for lag in 2..longest {
-    if longest % lag != 0 { continue }
-    (shorter, shorter_trial) = try_echo(overlaps, groups, lag)
-
-    // Two opposites make a copy.
-    implies_opposite = shorter is :echo(_, :opposite) and (longest / lag) % 2 == 1
-    if implies_opposite == (echo is :echo(_, :opposite))
-        and shorter_trial.surprise_to_coin() - echo_cost > firm_evidence
-        and shorter_trial.surprise() > firm_evidence
-        and not trial.clearly_beats(shorter_trial) {
-      return shortest_echo(overlaps, groups, lag)
-    }
-  }
-
-  echo
-}
-
-// Returns the echo at this lag, facing the way that the player leans, and its trial.
-fn try_echo(overlaps: Overlaps, groups: [Group], lag: Lag) -> (Pattern, Trial) {
-  parts = split_by_echo(overlaps, groups, lag)
-  is_copied = compare(parts, :echo(lag, :same)).over_coin() > 0.0
-  leaning = Pattern.echo(lag, if is_copied { :same } else { :opposite })
-  (leaning, compare(parts, leaning))
+  (:echo(echo), evidence)
 }
 
 // Returns the cued habit with the most evidence, facing the way that the player leans.
 fn best_cued(groups: [Group], known: [Pattern]) -> (Pattern, F64)? {
-  claim result is not some((:echo(_, _), _))
+  claim result is not some((:echo(_), _))
 
   var best: (Pattern, F64)? = none, to_beat = hint_evidence
   for candidate in candidates {
@@ -303,18 +216,6 @@ fn Trial.surprise(self) -> F64 {
 }
 
 fn Trial.surprise_to_coin(self) -> F64 { @over_coin().powi(2) / (@chances / 4.0) }
-
-// Whether an echo's share of its chances is further above the model's than a shorter echo's is, by
-// over three standard deviations. The deviation is that of a loop, whose slips cost both alike.
-fn Trial.clearly_beats(self, shorter: Trial) -> Bool {
-  lead =
-    (@followed - @expected) / @chances - (shorter.followed - shorter.expected) / shorter.chances
-  deviation = (1.0 - shorter.followed / shorter.chances) * (2.0 / @chances).sqrt()
-  lead > 3.0 * deviation
-}
-
-// Whether an echo was never missed, in a game that's at least twice as long as its lag.
-fn Trial.is_exact_loop(self, lag: Lag) -> Bool { @followed == @chances and @chances >= F64(lag) }
 
 fn compare(groups: [Group], tried: Pattern) -> Trial {
   var trial = Trial {}

@@ -18,6 +18,8 @@ fn firm_habits(findings: [Finding]) -> List<Pattern> {
   findings.filter(finding => not finding.could_be_luck).map(finding => finding.pattern)
 }
 
+fn echo_at(lag: Lag, relation: Relation) -> Pattern { :echo(Echo { lag, relation }) }
+
 // A habit multiplies the odds of the side that it calls for.
 data Planted { pattern: Pattern, odds: F64 }
 
@@ -29,8 +31,9 @@ fn game_with(habits: [Planted], rounds: Int, seed: Int) -> List<Round> {
     for planted in habits {
       called = match planted.pattern {
         :cued(cued) => cued.calls_for(window.push(recent, unplayed))
-        :echo(lag, :same) => played.get(at - lag)?.move
-        :echo(lag, :opposite) => played.get(at - lag).map(round => round.move.opposite())
+        :echo(Echo { lag, relation: :same }) => played.get(at - lag)?.move
+        :echo(Echo { lag, relation: :opposite }) =>
+          played.get(at - lag).map(round => round.move.opposite())
       }
 
       if called is some(side) {
@@ -100,13 +103,13 @@ test "each cue that's said to be looked for is found, whichever way the player g
 }
 
 test "a long loop is found by its length" {
-  expect firm_habits(findings_for(:echo, 2000, 1))[0] == :echo(10, :same)
-  expect firm_habits(findings_for(:drummer, 2000, 1))[0] == :echo(23, :same)
+  expect firm_habits(findings_for(:echo, 2000, 1))[0] == echo_at(10, :same)
+  expect firm_habits(findings_for(:drummer, 2000, 1))[0] == echo_at(23, :same)
 }
 
 test "a loop of seven with slips isn't told as one of 14, 21 or 28" {
   tune = game_of("hhthttt").map(round => round.move)
-  expect firm_habits_of(looping(tune, 0.05, 2000, each(1..=4)))[0] == :echo(7, :same)
+  expect firm_habits_of(looping(tune, 0.05, 2000, each(1..=4)))[0] == echo_at(7, :same)
 }
 
 fn shortest_period(tune: [Side]) -> Int {
@@ -124,9 +127,9 @@ fn echo_of(tune: [Side]) -> Pattern {
   length = shortest_period(tune)
   half = length / 2
   if tune[half..length] == flipped(tune[..half]) {
-    :echo(half, :opposite)
+    echo_at(half, :opposite)
   } else {
-    :echo(length, :same)
+    echo_at(length, :same)
   }
 }
 
@@ -156,14 +159,14 @@ fn share_missed(figures: Figures) -> F64 { 1.0 - F64(figures.followed) / F64(fig
 test "in a short game with many slips, a multiple isn't told where the loop's own distance will do" {
   letters = each("hhtt", "hhhttt", "hhhhtttt", "hht", "hhht", "hhhtt", "hhthttt")
   tune = game_of(letters).map(round => round.move)
-  :echo(lag, relation) = echo_of(tune) else panic("a loop is an echo")
+  :echo(Echo { lag, relation }) = echo_of(tune) else panic("a loop is an echo")
   var wrong_seeds = List<Int>()
   for seed in 0..200 {
     played = looping(tune, 0.15, 200, seed)
     counted = tally_of(played)
     missed = share_missed(counted.echoes.figures(lag, relation))
     for finding in find_habits(counted, overlaps_of(played)) {
-      :echo(told, _) = finding.pattern else continue
+      :echo(Echo { lag: told, .. }) = finding.pattern else continue
       will_do = missed <= 1.0 / 3.0 and share_missed(finding.figures) >= 0.75 * missed
       if told > lag and told % lag == 0 and will_do { wrong_seeds.push(seed) }
     }
@@ -176,8 +179,8 @@ test "in a short game with many slips, a multiple isn't told where the loop's ow
 test "in a short game, an exact loop isn't told as an opposite that nearly fits" {
   (letters, length) = each(("hhthtttthhtht" + "hththhhhtthth", 26), ("hhhhhhhhh" + "tttttttt", 17))
   tune = game_of(letters).map(round => round.move)
-  expect firm_habits_of(looping(tune, 0.0, 60, 1)).filter(pattern => pattern is :echo(_, _))
-    == [:echo(length, :same)]
+  expect firm_habits_of(looping(tune, 0.0, 60, 1)).filter(pattern => pattern is :echo(_))
+    == [echo_at(length, :same)]
 }
 
 test "whoever only switches, or only stays, is told so and not of an echo" {
@@ -186,7 +189,7 @@ test "whoever only switches, or only stays, is told so and not of an echo" {
 
   // In this game the dice themselves make an echo, as they do with two seeds in 1,000.
   by_luck: List<Pattern> = if (action, odds, seed) == (:switch, 3.0, 1) {
-    [:echo(16, :opposite)]
+    [echo_at(16, :opposite)]
   } else {
     []
   }
@@ -197,41 +200,41 @@ test "whoever only switches, or only stays, is told so and not of an echo" {
 test "of copying and playing the opposite, only the stronger is told" {
   (stronger, weaker) = each((Relation.same, Relation.opposite), (Relation.opposite, Relation.same))
   habits = [
-    Planted { pattern: :echo(7, weaker), odds: 2.0 },
-    Planted { pattern: :echo(12, stronger), odds: 5.0 },
+    Planted { pattern: echo_at(7, weaker), odds: 2.0 },
+    Planted { pattern: echo_at(12, stronger), odds: 5.0 },
   ]
-  expect firm_habits_of(game_with(habits, 2000, 1)).filter(pattern => pattern is :echo(_, _))
-    == [:echo(12, stronger)]
+  expect firm_habits_of(game_with(habits, 2000, 1)).filter(pattern => pattern is :echo(_))
+    == [echo_at(12, stronger)]
 }
 
 // The first game is one round too short for the habit to be certain.
 test "playing the opposite is never a hint" {
   tune = game_of("hhthtttt").map(round => round.move)
   told = [22, 23].map(rounds => findings_of(looping(tune + flipped(tune), 0.0, rounds, 1)))
-  expect not told[0].any(finding => finding.pattern is :echo(_, _))
-  expect firm_habits(told[1]) == [:echo(8, :opposite)]
+  expect not told[0].any(finding => finding.pattern is :echo(_))
+  expect firm_habits(told[1]) == [echo_at(8, :opposite)]
 }
 
 test "an opponent that only copies an earlier move is told of no other habit" {
-  expect firm_habits(findings_for(:echo, 2000, each(1..=3))) == [:echo(10, :same)]
+  expect firm_habits(findings_for(:echo, 2000, each(1..=3))) == [echo_at(10, :same)]
 }
 
 test "a short echo isn't told again in other words" {
-  habits = [Planted { pattern: :echo(2, :same), odds: 5.0 }]
-  expect firm_habits_of(game_with(habits, 2000, each(2..=5))) == [:echo(2, :same)]
+  habits = [Planted { pattern: echo_at(2, :same), odds: 5.0 }]
+  expect firm_habits_of(game_with(habits, 2000, each(2..=5))) == [echo_at(2, :same)]
 
   // With this seed the dice themselves favor heads after a loss, by 3.3 standard deviations.
   expect firm_habits_of(game_with(habits, 2000, 1))
-    == [:echo(2, :same), :cued(Habit { cue: [:lost], action: :play(:heads) })]
+    == [echo_at(2, :same), :cued(Habit { cue: [:lost], action: :play(:heads) })]
 }
 
 test "an echo is found beside a stronger habit" {
   switching = Pattern.cued(Habit { cue: [], action: :switch })
   habits = [
     Planted { pattern: switching, odds: 4.0 },
-    Planted { pattern: :echo(10, :same), odds: 3.0 },
+    Planted { pattern: echo_at(10, :same), odds: 3.0 },
   ]
-  expect firm_habits_of(game_with(habits, 2000, 1)) == [switching, :echo(10, :same)]
+  expect firm_habits_of(game_with(habits, 2000, 1)) == [switching, echo_at(10, :same)]
 }
 
 const simple_habits: List<Habit> = [
@@ -251,7 +254,7 @@ test "whatever the mix of a cue and an echo, the report has the player's habits 
     (cued, lag) = (simple_habits[dice.below(simple_habits.size)], 2 + dice.below(31))
     var habits = [
       Planted { pattern: :cued(cued), odds: cued_odds },
-      Planted { pattern: :echo(lag, relation), odds: echo_odds },
+      Planted { pattern: echo_at(lag, relation), odds: echo_odds },
     ].filter(planted => planted.odds > 1.0)
     played = game_with(habits, 3000, seed)
     counted = tally_of(played)
@@ -260,7 +263,7 @@ test "whatever the mix of a cue and an echo, the report has the player's habits 
     // Someone who mostly plays heads may lean to the opposite, and still not play it half the time.
     figures = counted.echoes.figures(lag, :opposite)
     if 2 * figures.followed <= figures.chances {
-      habits.retain(planted => planted.pattern != :echo(lag, :opposite))
+      habits.retain(planted => planted.pattern != echo_at(lag, :opposite))
     }
 
     if told.size != habits.size or habits.any(planted => not told.has(planted.pattern)) {
@@ -289,7 +292,7 @@ fn Spell.play(self, rounds: Int, seed: Int) -> List<Round> {
 }
 
 fn echoes_of(played: [Round]) -> List<Pattern> {
-  firm_habits_of(played).filter(pattern => pattern is :echo(_, _))
+  firm_habits_of(played).filter(pattern => pattern is :echo(_))
 }
 
 // Each game is drawn from one family of spells. A game that mixes the families is the next test's.
@@ -323,7 +326,7 @@ test "whoever goes from keeping a side to changing it is seldom told of a distan
   told = List
     .filled_by(60, seed => keeping.play(500, seed) + changing.play(500, 100 + seed))
     .flat_map(played => echoes_of(played))
-  expect told.count(pattern => pattern != :echo(2, :same)) <= 6
+  expect told.count(pattern => pattern != echo_at(2, :same)) <= 6
 }
 
 // Each of these is near the edge of what can be found, so a stricter rule would show. `found` is
@@ -338,7 +341,7 @@ test "comparing distances seldom costs a real copy" {
   )
   var told = 0
   for seed in 0..124 {
-    echo = Pattern.echo(2 + seed % 31, Relation.all[seed % 2])
+    echo = echo_at(2 + seed % 31, Relation.all[seed % 2])
     habits = [
       Planted { pattern: :cued(Habit { cue: [], action }), odds: cued_odds },
       Planted { pattern: echo, odds: echo_odds },
@@ -393,7 +396,7 @@ test "each finding is new, was mostly followed, and has the tally's figures" (
   for finding in findings {
     expect finding.figures == match finding.pattern {
       :cued(cued) => counted.figures(cued)
-      :echo(lag, relation) => counted.echoes.figures(lag, relation)
+      :echo(Echo { lag, relation }) => counted.echoes.figures(lag, relation)
     }
 
     expect 2 * finding.figures.followed > finding.figures.chances

@@ -1,5 +1,8 @@
 // Exact counts of how often the player copied their own move from some rounds before, or played its
 // opposite. They show loops and rhythms that are too long for a window.
+//
+// The code calls either habit an echo, and how far back it looks its lag. README.md and NOTES.md
+// call them a copy and a distance.
 part proofs/echoes
 
 import ./habit { Figures }
@@ -13,6 +16,8 @@ pub type Lag = Int where 1 <= it <= longest_lag
 
 // How a move compares with the earlier one that it echoes.
 pub type Relation = same | opposite
+
+pub data Echo { lag: Lag, relation: Relation }
 
 // Item i of each array is for a lag of i + 1.
 pub type Echoes {

@@ -228,7 +228,7 @@ spec fn splits(first: [u8], second: [u8], a: Int, m: Int, b: Int, n: Int) -> Boo
 fn title(number: Int, pattern: Pattern, player: Str) -> Text {
   match pattern {
     :cued(habit) => "{number}. {wording.sentence(habit, player)}"
-    :echo(lag, relation) => "{number}. {wording.echo_sentence(lag, relation, player)}"
+    :echo(echo) => "{number}. {wording.echo_sentence(echo, player)}"
   }
 }
 

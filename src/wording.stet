@@ -1,6 +1,6 @@
 // Puts figures and habits into words.
 import ./contexts { Context }
-import ./echoes { Relation }
+import ./echoes { Echo }
 import ./habit { Action, Habit, Mark }
 import ./recount
 
@@ -41,13 +41,13 @@ pub fn sentence(told: Habit, player: Str) -> Text {
   "{opening}, {player} {action_phrase(told.action)}."
 }
 
-pub fn echo_sentence(lag: Int, relation: Relation, player: Str) -> Text {
-  side = match relation {
+pub fn echo_sentence(echo: Echo, player: Str) -> Text {
+  side = match echo.relation {
     :same => "the same side as"
     :opposite => "the opposite side to"
   }
 
-  "Overall, {player} played {side} {lag} rounds before."
+  "Overall, {player} played {side} {echo.lag} rounds before."
 }
 
 fn cue_phrase(cue: [Mark]) -> Text {
