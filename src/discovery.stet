@@ -35,7 +35,7 @@ pub spec fn Pattern.recount(self, game: [Round], figure: Figure) -> Int {
   }
 }
 
-spec fn Finding.is_true_of(self, game: [Round]) -> Bool {
+pub spec fn Finding.is_true_of(self, game: [Round]) -> Bool {
   every figure: Figure {
     recount.quoted(@figures, figure) == @pattern.recount(game, figure)
   }

@@ -113,68 +113,53 @@ fn sitting_line(start: Break, end: Break, played: ProofOnly<List<Round>>) -> Tex
   "{wording.sittings(start.sittings + 1, end.sittings)}: it guessed {share}"
 }
 
-// A blank line and a heading, and then four lines for each habit, or six after a break.
+// A blank line and a heading, and then a paragraph for each habit.
 fn habit_lines(finished: Game, player: Str) -> List<Text> {
   spec found = discovery.find_habits(finished.tally, finished.overlaps)
-  spec step = if finished.breaks_told().is_empty() { 4 } else { 6 }
-  claim result.size == 2 + step * found.size
-  claim every i, finding in found {
-    result[step * i + 3] == title(i + 1, finding.pattern, player)
-      and quotes_recount(
-        result[step * i + 4],
-        result[step * i + 5],
-        finding.pattern,
-        finished.tally.game,
-      )
-  }
-
-  claim if finished.breaks_told().last() is some(latest) {
-    every i, finding in found {
-      splits_recount(
-        result[6 * i + 6],
-        result[6 * i + 7],
-        finding.pattern,
-        finished.tally.game,
-        latest.counted.rounds,
-      )
-    }
-  }
+  claim result == ["", heading(found)] + paragraphs(found, finished, player).flatten()
 
   findings = discovery.find_habits(finished.tally, finished.overlaps)
-  var lines: List<Text> = ["", heading(findings)]
-  for i, finding in findings {
-    invariant lines.size == 2 + step * i
-    invariant every k in 0..i {
-      lines[step * k + 3] == title(k + 1, findings[k].pattern, player)
-        and quotes_recount(
-          lines[step * k + 4],
-          lines[step * k + 5],
-          findings[k].pattern,
-          finished.tally.game,
-        )
-    }
+  ["", heading(findings)] + paragraphs(findings, finished, player).flatten()
+}
 
-    invariant if finished.breaks_told().last() is some(latest) {
-      every k in 0..i {
-        splits_recount(
-          lines[6 * k + 6],
-          lines[6 * k + 7],
-          findings[k].pattern,
-          finished.tally.game,
-          latest.counted.rounds,
-        )
-      }
-    }
-
-    lines.push("")
-    lines.push(title(i + 1, finding.pattern, player))
-    lines.append(figure_lines(finding))
-    if finished.breaks_told().last() is some(latest) {
-      lines.append(progress_lines(finding.pattern.figures(latest.counted), finding.figures))
-    }
+fn paragraphs(findings: [Finding], finished: Game, player: Str) -> List<List<Text>> {
+  proved require every finding in findings { finding.is_true_of(finished.tally.game) }
+  claim result.size == findings.size
+  claim every i, finding in findings {
+    tells_habit(result[i], i + 1, finding.pattern, finished, player)
   }
 
-  lines
+  List.filled_by(findings.size, i => paragraph(i + 1, findings[i], finished, player))
+}
+
+fn paragraph(number: Int, finding: Finding, finished: Game, player: Str) -> List<Text> {
+  proved require finding.is_true_of(finished.tally.game)
+  claim tells_habit(result, number, finding.pattern, finished, player)
+
+  lines = ["", title(number, finding.pattern, player)] + figure_lines(finding)
+  latest = finished.breaks_told().last() else return lines
+  lines + progress_lines(finding.pattern.figures(latest.counted), finding.figures)
+}
+
+// What's promised about one habit. After a blank line, it has its title and a recount of the whole
+// game. If there has been a break, it ends with a recount on each side of the latest one.
+spec fn tells_habit(
+  lines: [Text],
+  number: Int,
+  pattern: Pattern,
+  finished: Game,
+  player: Str,
+) -> Bool {
+  ["", named, followed, seen, ..] = lines else return false
+  played = finished.tally.game
+  named == title(number, pattern, player)
+    and quotes_recount(followed, seen, pattern, played)
+    and match (finished.breaks_told().last(), lines) {
+      (none, [_, _, _, _]) => true
+      (some(stop), [_, _, _, _, earlier, latest]) =>
+        splits_recount(earlier, latest, pattern, played, stop.counted.rounds)
+      else => false
+    }
 }
 
 // Whether the two lines under a habit give the figures that a recount of the game does.
