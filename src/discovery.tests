@@ -1,6 +1,6 @@
 import random
 import ./game { Game }
-import ./games { game_of, overlaps_of, tally_of }
+import ./games { game_of, moves_of, overlaps_of, tally_of }
 import ./opponents { Opponent }
 import ./round { Round, Side, unplayed }
 
@@ -108,7 +108,7 @@ test "a long loop is found by its length" {
 }
 
 test "a loop of seven with slips isn't told as one of 14, 21 or 28" {
-  tune = game_of("hhthttt").map(round => round.move)
+  tune = moves_of("hhthttt")
   expect firm_habits_of(looping(tune, 0.05, 2000, each(1..=4)))[0] == echo_at(7, :same)
 }
 
@@ -158,7 +158,7 @@ fn share_missed(figures: Figures) -> F64 { 1.0 - F64(figures.followed) / F64(fig
 // quarter of its misses to be clearly better.
 test "in a short game with many slips, a multiple isn't told where the loop's own distance will do" {
   letters = each("hhtt", "hhhttt", "hhhhtttt", "hht", "hhht", "hhhtt", "hhthttt")
-  tune = game_of(letters).map(round => round.move)
+  tune = moves_of(letters)
   :echo(Echo { lag, relation }) = echo_of(tune) else panic("a loop is an echo")
   var wrong_seeds = List<Int>()
   for seed in 0..200 {
@@ -178,7 +178,7 @@ test "in a short game with many slips, a multiple isn't told where the loop's ow
 // In these games, the opposite of 13 or 8 rounds before misses twice or once in each loop.
 test "in a short game, an exact loop isn't told as an opposite that nearly fits" {
   (letters, length) = each(("hhthtttthhtht" + "hththhhhtthth", 26), ("hhhhhhhhh" + "tttttttt", 17))
-  tune = game_of(letters).map(round => round.move)
+  tune = moves_of(letters)
   expect firm_habits_of(looping(tune, 0.0, 60, 1)).filter(pattern => pattern is :echo(_))
     == [echo_at(length, :same)]
 }
@@ -209,7 +209,7 @@ test "of copying and playing the opposite, only the stronger is told" {
 
 // The first game is one round too short for the habit to be certain.
 test "playing the opposite is never a hint" {
-  tune = game_of("hhthtttt").map(round => round.move)
+  tune = moves_of("hhthtttt")
   told = [22, 23].map(rounds => findings_of(looping(tune + flipped(tune), 0.0, rounds, 1)))
   expect not told[0].any(finding => finding.pattern is :echo(_))
   expect firm_habits(told[1]) == [echo_at(8, :opposite)]

@@ -4,8 +4,7 @@ import extra/tui
 import server/scenarios { CommandResult, HostProcess, becomes_true, run_command, start_command }
 import ./plain { PlainReader, any_moves }
 import ./round { Side }
-
-fn with_tool(scene: fn()) { scenarios.run(main, autostart: false, scene) }
+import ./tool { start_on_screen, with_tool }
 
 test "bots lists every opponent, and a seed repeats the run" with scenarios {
   with_tool(() => {
@@ -207,8 +206,7 @@ test "moves that are already waiting in the pipe don't change a guess" (
 test "on a terminal each key is a round, and q or Ctrl-C ends with the report" with scenarios {
   (key, exit_code) = each(("q", 0), ("\x03", 130))
   with_tool(() => {
-    process = start_command("--seed 1", has_terminal: true)
-    expect becomes_true(1s, () => process.terminal_output().contains("My guess is sealed"))
+    process = start_on_screen("--seed 1")
     process.type_text("ht".repeat(20) + key)
     expect process.wait_for_exit(1s) == exit_code
     expect process.terminal_output().contains("The reader guessed 38 of 40 rounds (95%).")
@@ -228,8 +226,7 @@ fn resize_and_see(process: HostProcess, columns: Int, rows: Int, expected: Str) 
 
 test "the screen follows a resize, and the keys work in a tiny terminal" with scenarios {
   with_tool(() => {
-    process = start_command("--seed 1", has_terminal: true)
-    expect becomes_true(1s, () => process.terminal_output().contains("My guess is sealed"))
+    process = start_on_screen("--seed 1")
     resize_and_see(process, 40, 10, "Round 1. Heads or tails?")
     process.type_text("hhthttt".repeat(4))
     resize_and_see(process, 80, 24, "Round 29. My guess is sealed.")

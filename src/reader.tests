@@ -1,12 +1,10 @@
+import ./games { looped }
 import ./plain { PlainReader, TableSize, any_moves }
 import ./round { unplayed }
 
 // Plays a string of H and T over and over, and returns how many of the last 50 moves were guessed.
 fn late_hits(edit reader: Reader, tune: Str, rounds: Int) -> Int {
-  played = List.filled_by(
-    rounds,
-    i => reader.play(if tune[i % tune.size] == 'H' { :heads } else { :tails }),
-  )
+  played = looped(tune, rounds).map(move => reader.play(move))
   played.last_items(50).count(round => not round.is_win())
 }
 

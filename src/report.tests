@@ -1,14 +1,15 @@
 import random
-import ./games { game_of, tally_of }
+import ./games { game_of, looped, moves_of, tally_of }
 import ./habit { Figures }
 import ./round { Side }
 
+fn Game.play_each(edit self, moves: [Side]) {
+  for move in moves { _ = @play(move) }
+}
+
 fn played(tune: Str, rounds: Int) -> Game {
   var current = Game.new(1, 64)
-  for i in 0..rounds {
-    _ = current.play(if tune[i % tune.size] == 'H' { :heads } else { :tails })
-  }
-
+  current.play_each(looped(tune, rounds))
   current
 }
 
@@ -57,10 +58,7 @@ test "of 100 rounds, 40 to 60 could be luck" {
 // What `play --quiet --seed 1` prints for these letters.
 fn report_on(letters: Str) -> Text {
   var current = Game.new(1)
-  for letter in letters.chars {
-    if Side.from_letter(letter) is some(move) { _ = current.play(move) }
-  }
-
+  current.play_each(moves_of(letters))
   describe(current, "you")
 }
 
@@ -358,9 +356,7 @@ fn in_sittings(words: Str) -> Game {
   var current = Game.new(1, 64)
   for ended, word in words.words().list() {
     if ended > 0 { current.end_sitting(ended) }
-    for letter in word.bytes {
-      _ = current.play(if letter == 'H' { :heads } else { :tails })
-    }
+    current.play_each(moves_of(word))
   }
 
   current

@@ -3,9 +3,7 @@ import server/scenarios {
   CommandResult, becomes_true, check_concurrent, read_file, run_command, set_disk_fault,
   start_command, write_file,
 }
-import ./main
-
-fn with_tool(scene: fn()) { scenarios.run(main.main, autostart: false, scene) }
+import ./tool { start_on_screen, with_tool }
 
 const seven_loop = "hhthttt".repeat(4)
 
@@ -127,8 +125,7 @@ test "the league has no report to save" with scenarios {
 
 // Plays the loop on the screen and presses `key`. Returns the exit code, and all that was shown.
 fn play_on_screen(arguments: Str, key: Str) -> (Int?, Text) {
-  process = start_command("--seed 1 {arguments}", has_terminal: true)
-  expect becomes_true(1s, () => process.terminal_output().contains("My guess is sealed"))
+  process = start_on_screen("--seed 1 {arguments}")
   process.type_text(seven_loop + key)
   exit_code = process.wait_for_exit(1s)
   (exit_code, process.terminal_output().replace("\r\n", "\n"))

@@ -1,14 +1,11 @@
 // These tests run the real main on a simulated machine.
 import random
-import extra/tui
 import server/scenarios {
   CommandResult, HostProcess, becomes_true, check_concurrent, read_file, remove_file, run_command,
   set_disk_fault, start_command, write_file,
 }
-import ./main
 import ./plain { any_moves }
-
-fn with_tool(scene: fn()) { scenarios.run(main.main, autostart: false, scene) }
+import ./tool { screen_of, start_on_screen, with_tool }
 
 fn refusal(message: Str, exit_code: Int = 1) -> CommandResult {
   CommandResult { exit_code, stderr: "penny: {message}\n" }
@@ -375,16 +372,9 @@ test "a game that's being played can be replayed, but not played by another run"
   })
 }
 
-fn screen_of(process: HostProcess) -> Text {
-  var pane = tui.Pane.new(80, 24, 0)
-  _ = pane.push(process.terminal_output().bytes)
-  pane.frame(0).text()
-}
-
 // Starts a game on the screen, presses the keys, and waits for the prompt for this round.
 fn play_until(arguments: Str, keys: Str, round: Int) -> HostProcess {
-  process = start_command(arguments, has_terminal: true)
-  expect becomes_true(1s, () => screen_of(process).contains("My guess is sealed"))
+  process = start_on_screen(arguments)
   process.type_text(keys)
   expect becomes_true(1s, () => screen_of(process).contains("Round {round}. "))
   process

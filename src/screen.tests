@@ -1,13 +1,16 @@
 import ./games { game_of }
 
+// Handles the session's keys, as if every move were saved, and draws the screen.
+fn render(edit session: ui.Session, edit current: Game, edit recent: List<Round>) -> tui.Frame {
+  session.render((edit provider) => with ui.View = edit provider {
+    view(edit current, edit recent, _ => true)
+  })
+}
+
 fn screen_after(keys: Str, size: (Int, Int) = (80, 24), seed: Int = 1) -> Text {
   var current = Game.new(seed, 64), recent = List<Round>(), session = ui.Session.new(size)
   session.send_keys(keys)
-  session
-    .render((edit provider) => with ui.View = edit provider {
-      view(edit current, edit recent, _ => true)
-    })
-    .text()
+  render(edit session, edit current, edit recent).text()
 }
 
 test "the screen shows the last round, the recent ones and the score" {
@@ -30,10 +33,7 @@ test "later on, games with the same score and recent rounds look alike, whicheve
     var current = Game.new(1, 64), session = ui.Session.new((80, 24))
     for at in 0..4 { _ = current.play(Side.all[(moves >> at) & 1]) }
     if current.tally.caught != 2 { continue }
-    shown = session.render((edit provider) => with ui.View = edit provider {
-      view(edit current, edit recent, _ => true)
-    })
-
+    shown = render(edit session, edit current, edit recent)
     screens[current.reader.guess] = shown.text()
   }
 
@@ -46,11 +46,7 @@ fn at_all_sizes(edit current: Game, edit recent: List<Round>) -> List<List<List<
   for columns in 0..=panel_columns + 1 {
     for rows in 0..=panel_rows + 1 {
       var session = ui.Session.new((columns, rows))
-      frame = session.render((edit provider) => with ui.View = edit provider {
-        view(edit current, edit recent, _ => true)
-      })
-
-      frames.push(frame.runs())
+      frames.push(render(edit session, edit current, edit recent).runs())
     }
   }
 
@@ -124,11 +120,7 @@ test "at every size from 40 by 10 up, all that a player needs is there, and noth
   session.send_keys(keys)
   for size in sizes_from_limit {
     session.resize(size)
-    shown = session
-      .render((edit provider) => with ui.View = edit provider {
-        view(edit current, edit recent, _ => true)
-      })
-      .text()
+    shown = render(edit session, edit current, edit recent).text()
     expect not shown.contains("…")
 
     (moves, guesses) = (strip_of(shown, "you"), strip_of(shown, "reader"))
@@ -180,10 +172,7 @@ test "after a resize the screen is as if it had always been that size, and the g
     session.resize(size)
     session.send_keys(keys)
     typed.add(keys)
-    shown = session.render((edit provider) => with ui.View = edit provider {
-      view(edit current, edit recent, _ => true)
-    })
-
+    shown = render(edit session, edit current, edit recent)
     expect shown.text() == screen_after(typed, size)
   }
 }
