@@ -7,6 +7,8 @@ import re
 import struct
 import subprocess
 
+from machine import skip
+
 CACHE_LINE = 64
 LENGTHS = [0, 1, 2, 3, 4, 5, 6, 8, 12, 16, 24, 32]
 
@@ -50,9 +52,7 @@ with subprocess.Popen([os.environ["PROGRAM"], "--seed", "1"], stdin=subprocess.P
     try:
         regions = writable_memory(game)
     except (FileNotFoundError, PermissionError):
-        with open(os.environ["SKIP_FILE"], "w") as reason:
-            reason.write("the game's memory can't be read from /proc")
-        raise SystemExit
+        skip("the game's memory can't be read from /proc")
     game.communicate()
 
 table_starts = set()

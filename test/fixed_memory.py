@@ -6,19 +6,10 @@ import random
 import subprocess
 import time
 
+from machine import peak_kilobytes
+
 # This is more than a pipe holds, so the game has begun by the time that the first batch is written.
 BATCH = 1_250_000
-
-
-def peak_kilobytes(process):
-    with open(f"/proc/{process.pid}/status") as status:
-        return next(int(line.split()[1]) for line in status if line.startswith("VmHWM"))
-
-
-if not os.path.exists("/proc/self/status"):
-    with open(os.environ["SKIP_FILE"], "w") as reason:
-        reason.write("there's no /proc to read the memory from")
-    raise SystemExit
 
 dice = random.Random(1)
 batches = [bytes(dice.choices(b"HT", [55, 45], k=BATCH)) for _ in range(4)]

@@ -6,12 +6,9 @@ import random
 import subprocess
 import time
 
-ROUNDS = 3_000_000
+from machine import peak_kilobytes
 
-if not os.path.exists("/proc/self/status"):
-    with open(os.environ["SKIP_FILE"], "w") as reason:
-        reason.write("there's no /proc to read the memory from")
-    raise SystemExit
+ROUNDS = 3_000_000
 
 
 def resume(lines):
@@ -24,8 +21,7 @@ def resume(lines):
         print("H", file=game.stdin, flush=True)
         first = game.stdout.readline()
         seconds = time.monotonic() - start
-        with open(f"/proc/{game.pid}/status") as status:
-            peak = next(int(line.split()[1]) for line in status if line.startswith("VmHWM"))
+        peak = peak_kilobytes(game)
         report = game.communicate()[0]
     print(f"{seconds:.1f} s and {peak} kB before {first}", end="")
     assert game.returncode == 0
