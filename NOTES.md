@@ -38,17 +38,15 @@
   `bots`, and `--report` with the league, which has no report.
 
 ### Which habits are told
-- The report looks for these habits, and no others. A cue is any run of the kind, in any order, and a
-  win or a loss is the player's.
+- The report looks for these habits, and no others. A cue is any run of the kind, in any order.
   - Playing heads, or tails: overall, after 1 to 4 heads and tails, after 1 to 4 wins and losses, and
     after 1 or 2 rounds that are each a win or a loss with heads or with tails.
   - Keeping the same side, or switching: overall, after 1 to 4 repeats and switches, after 1 to 4 wins
     and losses, and after 1 or 2 rounds that are each a winning or losing repeat or switch.
   - Copying the move of 2 to 32 rounds before, or playing its opposite. The opposite of the last move
     is told as switching sides.
-- It gives at most five habits, and leaves out one that's explained by those above it, or that was
-  followed less than 52% of the time. If no habit is certain, it may give one hint, and says that it
-  could be luck.
+- It leaves out a habit that's explained by those above it, or that was followed less than 52% of the
+  time.
 - The bar for a certain habit is low enough for the short games that people play. So a fair coin is
   told of one in about one 100-round game in 30, and at worst, near 5,000 rounds, in one in 15.
 - To stand out, a distance has to fit better, by over three standard deviations, than those 2 and 4
