@@ -150,6 +150,7 @@ spec fn tells_habit(
   finished: Game,
   player: Str,
 ) -> Bool {
+  opaque
   ["", named, followed, seen, ..] = lines else return false
   played = finished.tally.game
   named == title(number, pattern, player)
